@@ -1,0 +1,19 @@
+# Notes
+
+## Open questions
+- **Who may upload?** SPEC.md has no accounts, so there are none, and the service listens on the loopback address unless told otherwise. Anyone who can reach it can read every frame, and can take a sequence number for good. A camera on the open internet needs a VPN or a proxy that checks who's calling.
+- **What does the exposure value measure?** It's taken to be in stops, with more meaning brighter. So a correction is a difference (median minus exposure), and not a ratio.
+- **How wide is the moving median?** It's taken to be seven frames: the frame, and up to three on each side.
+- **What if a camera starts counting again after a reboot?** Its frames repeat stored numbers, so they're refused, as SPEC.md says. They need a new project.
+- **Should anything be deletable?** SPEC.md doesn't say so, and nothing is.
+
+## What must always hold
+1. The gaps that I'm shown are exactly the numbers missing between my lowest and highest frame, in order and merged into ranges.
+2. A frame's median comes only from its own unbroken run. Nothing across a gap affects it.
+3. A frame whose exposure equals its median gets no correction.
+4. A second upload of a sequence number is refused, and my first frame is kept.
+5. Once I'm told that a frame is stored, it's there byte for byte, even after a crash. An upload that fails leaves no part of a frame.
+6. My open page catches up with every frame that arrives.
+
+## Other rules
+- Sequence numbers alone decide the order, the gaps and the runs. Capture times are shown, but needn't rise, since a reboot can reset a camera's clock.
