@@ -1,0 +1,20 @@
+// The routes for projects. A project is one camera's sequence of frames.
+import error
+import server/http { Anyone, Created, NoLimit, Reply, Request, Response }
+import server/rules
+import server/verbs { Verbs }
+import ../share/api
+import ./state { database, StoredProject }
+
+pub fn add_routes(edit router: http.Router<()>) { router.write("POST /api/projects", create) }
+
+fn create(_: Anyone<NoLimit>, request: Request, new: api.NewProject) -> Response {
+  database.write(request, rules.no_caller(), (state, tx) => {
+    if state.projects.has(new.name) {
+      fail error.conflict("There's already a project with that name.", code: "name_taken")
+    }
+
+    state.projects.insert(new.name, StoredProject { created_at: tx.now })
+    Created(api.Project { name: new.name, created_at: tx.now }).respond()
+  })
+}

@@ -1,0 +1,32 @@
+import tasks
+import server/scenarios { kill, start }
+import ./helpers { create_project, with_server }
+
+with scenarios
+
+test "a project survives a crash, and its name can't be used again" {
+  with_server(() => {
+    expect create_project("tower-2").text_at("name") == "tower-2"
+    kill()
+    start([])
+    expect create_project("tower-2").text_at("error") == "name_taken"
+  })
+}
+
+test "a name has 1 to 64 lower-case letters, digits and hyphens" {
+  with_server(() => {
+    for name in ["", "Tower", "a/b", "..", "a b", "é"] {
+      expect create_project(name).status() == 400
+    }
+
+    expect create_project("a".repeat(65)).status() == 400
+    expect create_project("a".repeat(64)).status() == 201
+  })
+}
+
+test "when two requests want the same name, only one gets it" {
+  with_server(() => {
+    statuses = simulate(only: [], () => tasks.map_index(2, _ => create_project("tower").status()))
+    expect statuses.sorted() == [201, 409]
+  })
+}
