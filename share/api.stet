@@ -8,3 +8,12 @@ pub type ProjectName = Text
 
 pub data NewProject is Json { name: ProjectName }
 pub data Project is Json { name: Text, created_at: Moment }
+
+// The reply to an upload. `exposure` is in stops, and `size` and `sha256` cover the header too.
+pub data Receipt is Json {
+  sequence: Int,
+  captured_at: Moment,
+  exposure: F64,
+  size: Int,
+  sha256: Text,
+}

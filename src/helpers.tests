@@ -1,11 +1,31 @@
 // Steps that the scenario tests share. They run the real server on a simulated network, disk and
 // clock.
+import half { F16 }
 import json
 import server/scenarios { Reply, anonymous }
+import ./frame_format
 import ./main
 
 pub fn with_server(scene: fn()) { scenarios.run(main.main, scene) }
 
 pub fn create_project(name: Str) -> Reply {
   anonymous().post("/api/projects", json.object().put("name", name).finish())
+}
+
+// A frame that was shot `sequence` minutes after 2027-01-15 08:00 UTC.
+pub fn frame(sequence: Int, stops: F64 = 0.0, pixels: [u8] = "pixels") -> List<u8> {
+  capture_ms = 1_800_000_000_000 + sequence % 1_000_000 * 60_000
+  frame_format.encode(u32(sequence), u64(capture_ms), F16.from_f64(stops).bits(), pixels)
+}
+
+pub fn send_frame(project: Str, bytes: [u8]) -> Reply {
+  anonymous().call_with_bytes("POST", "/api/projects/{project}/frames", bytes)
+}
+
+// Runs the scene on a server that has one empty project, called "tower".
+pub fn with_tower(scene: fn()) {
+  with_server(() => {
+    expect create_project("tower").status() == 201
+    scene()
+  })
 }

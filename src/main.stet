@@ -8,11 +8,13 @@ import server/auth
 import server/config
 import server/http
 import server/saved_state
+import ./frames
 import ./projects
-import ./state { database }
+import ./state { database, store_options }
 
 fn add_routes(edit router: http.Router<()>) {
   projects.add_routes(edit router)
+  frames.add_routes(edit router)
   router.health("/healthz", () => true)
 }
 
@@ -25,7 +27,7 @@ pub fn main() {
 
   // Check the settings first, since opening the data may upgrade it, and that can't be undone.
   http_config.validate(host)
-  with saved_state.Store = database.open() {
+  with saved_state.Store = database.open(store_options) {
     // Up to four cores serve requests. They share what's provided above, and each has its own
     // copy of anything that's created inside this call.
     cores.each(config.core_count(port), _ => {

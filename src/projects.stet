@@ -4,7 +4,7 @@ import server/http { Anyone, Created, NoLimit, Reply, Request, Response }
 import server/rules
 import server/verbs { Verbs }
 import ../share/api
-import ./state { database, StoredProject }
+import ./state { database, State, StoredProject }
 
 pub fn add_routes(edit router: http.Router<()>) { router.write("POST /api/projects", create) }
 
@@ -17,4 +17,10 @@ fn create(_: Anyone<NoLimit>, request: Request, new: api.NewProject) -> Response
     state.projects.insert(new.name, StoredProject { created_at: tx.now })
     Created(api.Project { name: new.name, created_at: tx.now }).respond()
   })
+}
+
+pub fn check_exists(state: State, name: Str) {
+  if not state.projects.has(name) {
+    fail error.new(404, "There's no such project.", code: "not_found")
+  }
 }

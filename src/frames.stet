@@ -1,0 +1,104 @@
+// The routes that upload and download frames.
+import error
+import server/attachments
+import server/http { Anyone, Created, NoLimit, Reply, Request }
+import server/rules
+import server/verbs { Verbs }
+import ../share/api
+import ./exposure
+import ./frame_format { Header, Sequence }
+import ./projects
+import ./state { database, State, StoredFrame }
+
+const max_frame_bytes = 256 << 20
+
+pub fn add_routes(edit router: http.Router<()>) {
+  router.with(http.Options { max_body: max_frame_bytes, stream_body: true }, group => {
+    group.write_stream("POST /api/projects/:project/frames", upload)
+  })
+
+  router.stream("GET /api/projects/:project/frames/:sequence", download)
+}
+
+// The body goes to disk as it arrives. This uses `attachments.create` because `receive` wouldn't
+// show it the header.
+fn upload(_: Anyone<NoLimit>, edit out: http.Stream, project: Str, request: Request) {
+  projects.check_exists(database.state(), project)
+  start = read_start(edit out, request)
+  header = frame_format.parse_header(start) catch e {
+    fail error.bad_request("{e.message}", code: "{e}")
+  }
+
+  // This saves writing a file that would be thrown away. The check in `add_frame` is what decides.
+  check_unused(database.state(), project, header.sequence)
+
+  var first_chunk: List<u8>? = start
+  receipt = attachments.create(
+    rules.no_caller(),
+    project,
+    database.upload_folder(),
+    max_frame_bytes,
+    () => first_chunk.take() else out.next_chunk(request),
+    database,
+    (state, _, file) => {
+      add_frame(edit state, project, header, file)
+      receipt_for(header, file)
+    },
+  )
+
+  out.send(Created(receipt).respond())
+}
+
+// Reads enough of the body for `parse_header`, or all of it if it's shorter than that.
+fn read_start(edit out: http.Stream, request: Request) -> List<u8> {
+  var start = List<u8>()
+  while start.size < frame_format.min_frame_size {
+    chunk = out.next_chunk(request) else break
+    start.extend(chunk)
+  }
+
+  start
+}
+
+fn check_unused(state: State, project: Str, sequence: Sequence) {
+  if state.frames.has((project, sequence)) {
+    fail error.conflict("Frame {sequence} is already stored.", code: "duplicate_sequence")
+  }
+}
+
+pub fn add_frame(edit state: State, project: Str, header: Header, file: attachments.File) {
+  // A frame is refused just if its number is taken, and then nothing changes.
+  claim fails == ((old state).frames.row((project, header.sequence)) is not none)
+  claim if fails { identical(state, old state) }
+
+  // Otherwise it's stored under its own number, and no other frame is touched.
+  claim if succeeds {
+    state.frames.row((project, header.sequence)) is some(stored)
+      and stored.exposure == header.exposure
+      and stored.captured_at == header.captured_at
+      and identical(stored.file, file)
+  }
+
+  claim state.frames.differs_only_at((old state).frames, (project, header.sequence))
+
+  check_unused(state, project, header.sequence)
+  frame = StoredFrame { captured_at: header.captured_at, exposure: header.exposure, file }
+  state.frames.insert((project, header.sequence), frame)
+}
+
+fn receipt_for(header: Header, file: attachments.File) -> api.Receipt {
+  api.Receipt {
+    sequence: header.sequence,
+    captured_at: header.captured_at,
+    exposure: exposure.to_stops(header.exposure),
+    size: file.blob.size,
+    sha256: file.sha256,
+  }
+}
+
+fn download(_: Anyone, edit out: http.Stream, project: Str, sequence: Sequence, request: Request) {
+  frame = error.found(database.state().frames.get((project, sequence)))
+  name = "{project}-{sequence}.tlf"
+  folder = database.upload_folder()
+  attachments.send(request, folder, frame.file, "application/octet-stream", name, edit out)
+}

@@ -1,0 +1,118 @@
+import codec
+import sha256
+import tasks
+import server/scenarios { anonymous, close, count_files_containing, power_loss, wait, write_bytes }
+import ./helpers { create_project, frame, send_frame, with_tower }
+
+with scenarios
+
+fn fetch(sequence: Int) -> scenarios.Reply {
+  anonymous().get("/api/projects/tower/frames/{sequence}")
+}
+
+test "a stored frame comes back byte for byte, even after a power failure" {
+  with_tower(() => {
+    bytes = frame(7, 1.5, List.filled_by(300_000, i => u8(i % 251)))
+    reply = send_frame("tower", bytes)
+    expect reply.status() == 201
+    expect reply.int_at("sequence") == 7 and reply.json_at("exposure") == "1.5"
+    expect reply.text_at("captured_at") == "2027-01-15T08:07:00.000Z"
+    expect reply.int_at("size") == 300_018
+    expect reply.text_at("sha256") == codec.hex(sha256.sha256(bytes))
+
+    power_loss()
+    scenarios.start([])
+    expect fetch(7).bytes() == bytes
+    expect fetch(8).status() == 404
+  })
+}
+
+test "a repeated sequence number is refused, and the first frame is kept" {
+  with_tower(() => {
+    expect send_frame("tower", frame(7, 1.0, "first pixels")).status() == 201
+    for repeat in [frame(7, 2.0, "second pixels"), frame(7, 1.0, "first pixels")] {
+      reply = send_frame("tower", repeat)
+      expect reply.status() == 409 and reply.text_at("error") == "duplicate_sequence"
+    }
+
+    expect fetch(7).bytes() == frame(7, 1.0, "first pixels")
+    expect count_files_containing("first pixels") == 1
+    expect count_files_containing("second pixels") == 0
+
+    // Each project has its own numbers.
+    _ = create_project("bridge")
+    expect send_frame("bridge", frame(7)).status() == 201
+  })
+}
+
+test "of three uploads that race for one number, only the one that's accepted is kept" {
+  with_tower(() => {
+    rivals = ["rival a", "rival b", "rival c"].map(pixels => frame(7, 0.0, pixels))
+    statuses =
+      simulate(only: [], () => tasks.map_index(3, i => send_frame("tower", rivals[i]).status()))
+    expect statuses.sorted() == [201, 409, 409]
+    expect fetch(7).bytes() == rivals[statuses.find(201) else panic("one was accepted")]
+    wait(1m)
+    expect count_files_containing("rival") == 1
+  })
+}
+
+test "whatever fails, an acknowledged frame is kept, and no frame is stored in part" {
+  with_tower(() => {
+    replies = simulate(() => tasks.map_index(2, i => send_frame("tower", frame(i))))
+    for i, reply in replies {
+      is_stored = fetch(i).status() == 200
+      if reply.end is :status(201) { expect is_stored }
+
+      // An uploader that got no reply tries again.
+      expect send_frame("tower", frame(i)).status() == if is_stored { 409 } else { 201 }
+      expect fetch(i).bytes() == frame(i)
+    }
+  })
+}
+
+test "a malformed frame, or one for an unknown project, is refused with the reason" {
+  with_tower(() => {
+    for (bytes, code) in [
+      (List<u8>(), "too_short"),
+      (frame(1, 0.0, ""), "too_short"),
+      (frame(1).replace("TLF1", "JPEG"), "bad_magic"),
+      (frame_format.encode(1, u64.max_value(), 0, "p"), "bad_capture_time"),
+      (frame(1, F64.infinity()), "bad_exposure"),
+    ] {
+      reply = send_frame("tower", bytes)
+      expect reply.status() == 400 and reply.text_at("error") == code
+    }
+
+    expect fetch(1).status() == 404
+    expect send_frame("bridge", frame(1)).status() == 404
+  })
+}
+
+// Opens a connection, and sends everything that comes before an upload's body.
+fn begin_upload(size: Int) {
+  head =
+    "POST /api/projects/tower/frames HTTP/1.1\r\nhost: 127.0.0.1\r\ncontent-length: {size}\r\n\r\n"
+  _ = write_bytes("camera", head, 1s)
+}
+
+test "a frame that arrives a byte at a time is stored whole" {
+  with_tower(() => {
+    bytes = frame(7, 1.5)
+    begin_upload(bytes.size)
+    for byte in bytes { _ = write_bytes("camera", [byte], 200ms) }
+    expect fetch(7).bytes() == bytes
+  })
+}
+
+test "an upload that's cut off doesn't take its number" {
+  with_tower(() => {
+    bytes = frame(7)
+    begin_upload(bytes.size)
+    _ = write_bytes("camera", bytes[..each(10, 18, bytes.size - 1)], 1s)
+    close("camera")
+    wait(1s)
+    expect fetch(7).status() == 404
+    expect send_frame("tower", bytes).status() == 201
+  })
+}
