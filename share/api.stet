@@ -17,3 +17,10 @@ pub data Receipt is Json {
   size: Int,
   sha256: Text,
 }
+
+// The sequence numbers from `first` to `last`, including both.
+pub data Span is Json { first: Int, last: Int }
+
+// `received` goes from the lowest frame to the highest, and is null until there's a frame.
+pub data GapReport { frame_count: Int, missing_count: Int, received: Span?, gaps: List<Span> }
+pub GapReport is Json { writes_null = true }

@@ -10,11 +10,13 @@ import server/http
 import server/saved_state
 import ./frames
 import ./projects
+import ./reports
 import ./state { database, store_options }
 
 fn add_routes(edit router: http.Router<()>) {
   projects.add_routes(edit router)
   frames.add_routes(edit router)
+  reports.add_routes(edit router)
   router.health("/healthz", () => true)
 }
 

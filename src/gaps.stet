@@ -1,0 +1,96 @@
+// Finds the sequence numbers that a project is missing.
+import ../share/api { Span }
+import ./state { Frames }
+
+spec fn is_stored(frames: Frames, project: Str, sequence: Int) -> Bool {
+  frames.row((project, sequence)) is not none
+}
+
+spec fn is_listed(gaps: [Span], sequence: Int) -> Bool {
+  any gap in gaps { gap.first <= sequence <= gap.last }
+}
+
+// No gap is empty, and each ends before the next begins, with a number between them.
+spec fn are_ordered_and_merged(gaps: [Span]) -> Bool {
+  (every gap in gaps { gap.first <= gap.last })
+    and every i in 1..gaps.size { gaps[i - 1].last + 1 < gaps[i].first }
+}
+
+pub fn report(frames: Frames, project: Str) -> api.GapReport {
+  // `received` is the project's lowest and highest frame.
+  claim if result.received is some(received) {
+    is_stored(frames, project, received.first) and is_stored(frames, project, received.last)
+  }
+
+  claim every n: Int {
+    if is_stored(frames, project, n) {
+      result.received is some(received) and received.first <= n <= received.last
+    }
+  }
+
+  // The gaps have every missing number between those two, and no other number.
+  claim every n: Int {
+    is_listed(result.gaps, n)
+      == (result.received is some(received)
+        and received.first <= n <= received.last
+        and not is_stored(frames, project, n))
+  }
+
+  claim are_ordered_and_merged(result.gaps)
+
+  sequences = stored_sequences(frames, project)
+  gaps = gaps_between(sequences)
+  received = if sequences.is_empty() {
+    none
+  } else {
+    some(Span { first: sequences[0], last: sequences[sequences.size - 1] })
+  }
+
+  api.GapReport {
+    frame_count: sequences.size,
+    missing_count: gaps.sum(gap => gap.last - gap.first + 1),
+    received,
+    gaps,
+  }
+}
+
+spec fn is_rising(sequences: [Int]) -> Bool {
+  every j in 0..sequences.size {
+    every i in 0..j { sequences[i] < sequences[j] }
+  }
+}
+
+fn stored_sequences(frames: Frames, project: Str) -> List<Int> {
+  claim is_rising(result)
+  claim every n: Int { result.has(n) == is_stored(frames, project, n) }
+
+  frames.all().under(project).keys().map(key => key.1)
+}
+
+fn gaps_between(sequences: [Int]) -> List<Span> {
+  proved require is_rising(sequences)
+  claim every n: Int {
+    is_listed(result, n)
+      == (sequences.size > 0
+        and sequences[0] <= n <= sequences[sequences.size - 1]
+        and not sequences.has(n))
+  }
+
+  claim are_ordered_and_merged(result)
+
+  var gaps = List<Span>()
+  for at in 1..sequences.size {
+    invariant every n: Int {
+      is_listed(gaps, n)
+        == (sequences.size > 0 and sequences[0] <= n <= sequences[at - 1] and not sequences.has(n))
+    }
+
+    invariant are_ordered_and_merged(gaps)
+    invariant every gap in gaps { gap.last < sequences[at - 1] }
+
+    (previous, next) = (sequences[at - 1], sequences[at])
+    if previous + 1 < next { gaps.push(Span { first: previous + 1, last: next - 1 }) }
+  }
+
+  gaps
+}

@@ -1,0 +1,38 @@
+import server/store
+import ./state { fake_frame }
+
+// The other two projects are on each side of "tower" in the table, and have to be ignored.
+fn report_for(sequences: [Int]) -> api.GapReport {
+  var frames: Frames = store.Table()
+  for other in ["towe", "tower-2"] { frames.put((other, 4), fake_frame()) }
+  for sequence in sequences { frames.put(("tower", sequence), fake_frame()) }
+  report(frames, "tower")
+}
+
+expect report_for([])
+  == api.GapReport { frame_count: 0, missing_count: 0, received: none, gaps: [] }
+
+expect report_for([0, 0xffff_ffff]).gaps == [Span { first: 1, last: 0xffff_fffe }]
+
+expect report_for([10, 2, 3, 7, 9]) == api.GapReport {
+  frame_count: 5,
+  missing_count: 4,
+  received: Span { first: 2, last: 10 },
+  gaps: [Span { first: 4, last: 6 }, Span { first: 8, last: 8 }],
+}
+
+test "the gaps are those that a search of every number finds" (drawn: List<u8>) {
+  sequences = drawn.map(n => Int(n))
+  var expected = List<Span>(), missing_count = 0
+  for n in 0..256 {
+    is_inside = sequences.any(other => other < n) and sequences.any(other => other > n)
+    if not is_inside or sequences.has(n) { continue }
+    missing_count += 1
+    if sequences.has(n - 1) { expected.push(Span { first: n, last: n }) }
+    expected[expected.size - 1].last = n
+  }
+
+  found = report_for(sequences)
+  expect found.gaps == expected
+  expect found.missing_count == missing_count and found.frame_count == Set.of(sequences).size
+}
