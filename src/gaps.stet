@@ -1,10 +1,6 @@
 // Finds the sequence numbers that a project is missing.
 import ../share/api { Span }
-import ./state { Frames }
-
-spec fn is_stored(frames: Frames, project: Str, sequence: Int) -> Bool {
-  frames.row((project, sequence)) is not none
-}
+import ./state { Frames, is_stored }
 
 spec fn is_listed(gaps: [Span], sequence: Int) -> Bool {
   any gap in gaps { gap.first <= sequence <= gap.last }

@@ -16,6 +16,10 @@ pub data StoredFrame { captured_at: Moment, exposure: Exposure, file: attachment
 // A frame's key is its project's name and its sequence number.
 pub type Frames = store.Table<(Text, Int), StoredFrame>
 
+pub spec fn is_stored(frames: Frames, project: Str, sequence: Int) -> Bool {
+  frames.row((project, sequence)) is not none
+}
+
 pub type State {
   pub projects: store.Table<Text, StoredProject> = store.Table(),  // by name
   pub frames: Frames = store.Table(),
