@@ -24,3 +24,17 @@ pub data Span is Json { first: Int, last: Int }
 // `received` goes from the lowest frame to the highest, and is null until there's a frame.
 pub data GapReport { frame_count: Int, missing_count: Int, received: Span?, gaps: List<Span> }
 pub GapReport is Json { writes_null = true }
+
+// One frame's row of the deflicker table, in stops. `median` is over the frames in `window`.
+pub data Entry is Json {
+  key sequence: Int,
+  captured_at: Moment,
+  exposure: F64,
+  window: Span,
+  median: F64,
+  correction: F64,
+}
+
+// `next` is the `from` that gives the following page, and is null on the last one.
+pub data TablePage { entries: List<Entry>, next: Int? }
+pub TablePage is Json { writes_null = true }

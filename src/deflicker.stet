@@ -2,7 +2,7 @@
 // (exposure.stet), so nothing is rounded.
 import ../share/api { Span }
 import ./exposure { Exposure }
-import ./frame_format { Sequence }
+import ./frame_format { max_sequence, Sequence }
 import ./state { Frames, is_stored }
 
 // How many frames on each side of a frame count toward its median.
@@ -125,7 +125,7 @@ pub proof fn nothing_across_a_gap_matters(
   run: Span,
   sequence: Sequence,
 ) {
-  require 0 <= run.first <= sequence <= run.last <= 0xffff_ffff
+  require 0 <= run.first <= sequence <= run.last <= max_sequence
   require every n in run.first..run.last + 1 {
     is_stored(a, project, n)
       and is_stored(b, project, n)

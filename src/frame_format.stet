@@ -17,7 +17,8 @@ pub const min_frame_size = header_size + 1
 // The end of the year 9999, which is the last time that RFC 3339 can show.
 const max_capture_ms = 253_402_300_799_999
 
-pub type Sequence = Int where 0 <= it <= 0xffff_ffff
+pub const max_sequence = 0xffff_ffff
+pub type Sequence = Int where 0 <= it <= max_sequence
 
 pub data Header { sequence: Sequence, captured_at: Moment, exposure: Exposure }
 

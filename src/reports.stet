@@ -2,12 +2,16 @@
 import server/http { Anyone, Request }
 import server/verbs { Verbs }
 import ../share/api
+import ./deflicker
+import ./exposure { to_stops }
+import ./frame_format { Sequence }
 import ./gaps
 import ./projects
-import ./state { database }
+import ./state { database, Frames }
 
 pub fn add_routes(edit router: http.Router<()>) {
   router.read("GET /api/projects/:project/gaps", list_gaps)
+  router.read("GET /api/projects/:project/deflicker", show_table)
 }
 
 fn list_gaps(_: Anyone, request: Request, project: Str) -> api.GapReport {
@@ -15,4 +19,42 @@ fn list_gaps(_: Anyone, request: Request, project: Str) -> api.GapReport {
     projects.check_exists(state, project)
     gaps.report(state.frames, project)
   })
+}
+
+type Order = ascending | descending
+type PageSize = Int where 1 <= it <= 10_000
+data Wanted is http.Query { from: Sequence?, order: Order = :ascending, limit: PageSize = 1_000 }
+
+fn show_table(_: Anyone, request: Request, project: Str, wanted: Wanted) -> api.TablePage {
+  database.read(request, state => {
+    projects.check_exists(state, project)
+    table_page(state.frames, project, wanted)
+  })
+}
+
+// Each entry looks up its own neighbors, so it's the same wherever the pages are cut.
+fn table_page(frames: Frames, project: Str, wanted: Wanted) -> api.TablePage {
+  rows = frames.all().under(project)
+  walk = match wanted.order {
+    :ascending => rows.from((project, wanted.from else 0))
+    :descending => rows.through((project, wanted.from else frame_format.max_sequence)).reversed()
+  }
+
+  // The extra row, if there is one, begins the next page.
+  var sequences = walk.limit(wanted.limit + 1).keys().map(key => key.1)
+  next = if sequences.size > wanted.limit { sequences.pop() } else { none }
+  api.TablePage { entries: sequences.map(sequence => entry(frames, project, sequence)), next }
+}
+
+fn entry(frames: Frames, project: Str, sequence: Sequence) -> api.Entry {
+  frame = frames.get((project, sequence)) else panic("the frame isn't stored")
+  adjustment = deflicker.adjustment(frames, project, sequence)
+  api.Entry {
+    sequence,
+    captured_at: frame.captured_at,
+    exposure: to_stops(frame.exposure),
+    window: adjustment.window,
+    median: to_stops(adjustment.median),
+    correction: to_stops(adjustment.correction),
+  }
 }
