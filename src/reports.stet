@@ -1,5 +1,6 @@
 // The routes that say what a project's frames add up to.
 import server/http { Anyone, Request }
+import server/updates
 import server/verbs { Verbs }
 import ../share/api
 import ./deflicker
@@ -12,6 +13,7 @@ import ./state { database, Frames }
 pub fn add_routes(edit router: http.Router<()>) {
   router.read("GET /api/projects/:project/gaps", list_gaps)
   router.read("GET /api/projects/:project/deflicker", show_table)
+  router.stream("GET /api/projects/:project/events", watch)
 }
 
 fn list_gaps(_: Anyone, request: Request, project: Str) -> api.GapReport {
@@ -57,4 +59,16 @@ fn entry(frames: Frames, project: Str, sequence: Sequence) -> api.Entry {
     median: to_stops(adjustment.median),
     correction: to_stops(adjustment.correction),
   }
+}
+
+// Sends a `changed` event at once, and another whenever frames have arrived. Frames are only ever
+// added, so their count rises with every change to the gaps or the table.
+fn watch(_: Anyone, edit out: http.Stream, project: Str, request: Request) {
+  projects.check_exists(database.state(), project)
+  updates.notify_on_change(
+    request,
+    "",
+    edit out,
+    () => some(database.state().frames.count_under(project)),
+  )
 }
