@@ -8,3 +8,9 @@ limits src/main.stet
   may edit ($DATA or data) including $MORE_DATA
 
 shared share/  // Both the server and the page may import these files, so anyone can read them.
+
+// The sites that the page may load from or send to. It checks each address against this as it runs (stet doc NEEDS, Pages).
+limits site
+  may connect to self
+
+ui site/

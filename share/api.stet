@@ -7,7 +7,8 @@ pub type ProjectName = Text
     "Use 1 to 64 lower-case letters, digits and hyphens."
 
 pub data NewProject is Json { name: ProjectName }
-pub data Project is Json { name: Text, created_at: Moment }
+pub data Project is Json { key name: Text, created_at: Moment, frame_count: Int }
+pub data ProjectList is Json { projects: List<Project> }
 
 // The reply to an upload. `exposure` is in stops, and `size` and `sha256` cover the header too.
 pub data Receipt is Json {
@@ -38,3 +39,6 @@ pub data Entry is Json {
 // `next` is the `from` that gives the following page, and is null on the last one.
 pub data TablePage { entries: List<Entry>, next: Int? }
 pub TablePage is Json { writes_null = true }
+
+// The body of any refusal. `error` is a code for programs.
+pub data Refusal is Json { error: Text, message: Text }

@@ -5,6 +5,7 @@ import cores
 import settings
 import system
 import server/auth
+import server/built_page
 import server/config
 import server/http
 import server/saved_state
@@ -13,11 +14,12 @@ import ./projects
 import ./reports
 import ./state { database, store_options }
 
-fn add_routes(edit router: http.Router<()>) {
+fn add_routes(edit router: http.Router<()>, page: http.StaticSite) {
   projects.add_routes(edit router)
   frames.add_routes(edit router)
   reports.add_routes(edit router)
   router.health("/healthz", () => true)
+  router.public_site("GET /*", page)
 }
 
 // HOSTS lists the names that the server answers to, and DATA is the folder for its data.
@@ -25,6 +27,7 @@ pub fn main() {
   system.private_file_modes()  // so that this machine's other users can't read what it saves
   host = settings.host("HOST") else "127.0.0.1"
   port = settings.port("PORT") else 8080
+  page = built_page.load()
   http_config = http.Config { max_body: 65_536 }
 
   // Check the settings first, since opening the data may upgrade it, and that can't be undone.
@@ -39,7 +42,7 @@ pub fn main() {
         http_config,
         auth.no_sign_in,
         http.coded_errors,
-        add_routes,
+        router => add_routes(edit router, page),
         store: database.upkeep(),
       )
     })

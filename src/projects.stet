@@ -6,7 +6,22 @@ import server/verbs { Verbs }
 import ../share/api
 import ./state { database, State, StoredProject }
 
-pub fn add_routes(edit router: http.Router<()>) { router.write("POST /api/projects", create) }
+pub fn add_routes(edit router: http.Router<()>) {
+  router.read("GET /api/projects", list)
+  router.write("POST /api/projects", create)
+}
+
+fn list(_: Anyone, request: Request) -> api.ProjectList {
+  database.read(request, state => {
+    projects = state.projects.all().map(row => api.Project {
+      name: row.key(),
+      created_at: row.value().created_at,
+      frame_count: state.frames.count_under(row.key()),
+    })
+
+    api.ProjectList { projects }
+  })
+}
 
 fn create(_: Anyone<NoLimit>, request: Request, new: api.NewProject) -> Response {
   database.write(request, rules.no_caller(), (state, tx) => {
@@ -15,7 +30,7 @@ fn create(_: Anyone<NoLimit>, request: Request, new: api.NewProject) -> Response
     }
 
     state.projects.insert(new.name, StoredProject { created_at: tx.now })
-    Created(api.Project { name: new.name, created_at: tx.now }).respond()
+    Created(api.Project { name: new.name, created_at: tx.now, frame_count: 0 }).respond()
   })
 }
 

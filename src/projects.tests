@@ -1,6 +1,7 @@
+import json
 import tasks
-import server/scenarios { kill, start }
-import ./helpers { create_project, with_server }
+import server/scenarios { anonymous, kill, start }
+import ./helpers { create_project, frame, send_frame, with_server, with_tower }
 
 with scenarios
 
@@ -28,5 +29,14 @@ test "when two requests want the same name, only one gets it" {
   with_server(() => {
     statuses = simulate(only: [], () => tasks.map_index(2, _ => create_project("tower").status()))
     expect statuses.sorted() == [201, 409]
+  })
+}
+
+test "projects are listed by name, each with its own count of frames" {
+  with_tower(() => {
+    _ = create_project("bridge")
+    for sequence in [1, 5] { _ = send_frame("tower", frame(sequence)) }
+    listed = json.decode<api.ProjectList>(anonymous().get("/api/projects").body).projects
+    expect listed.map(it => "{it.name} {it.frame_count}") == ["bridge 0", "tower 2"]
   })
 }

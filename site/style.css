@@ -1,0 +1,36 @@
+:root {
+  color-scheme: light dark;
+  --paper: light-dark(#fbfaf7, #191b1f);
+  --ink: light-dark(#23262b, #e8e6e1);
+  --quiet: light-dark(#63676f, #a0a4ab);
+  --line: light-dark(#dedad1, #363a41);
+  --accent: light-dark(#1d5fa8, #86b9f2);
+  --warning: light-dark(#a4410e, #f2a777);
+}
+
+body {
+  margin: 0;
+  background: var(--paper);
+  color: var(--ink);
+  font: 16px/1.5 system-ui, sans-serif;
+}
+
+main { max-width: 56rem; margin: 0 auto; padding: 1.5rem 1rem 4rem; }
+h1 { overflow-wrap: anywhere; }
+a { color: var(--accent); }
+input, button { font: inherit; padding: 0.3rem 0.7rem; }
+form { display: flex; flex-wrap: wrap; align-items: center; gap: 0.5rem; margin: 1rem 0; }
+label input { margin-left: 0.5rem; }
+
+.quiet { color: var(--quiet); }
+.problem, .field-error, .form-error { color: var(--warning); }
+
+.projects { padding: 0; list-style: none; }
+
+.projects li {
+  display: flex;
+  justify-content: space-between;
+  gap: 1rem;
+  padding: 0.6rem 0;
+  border-bottom: 1px solid var(--line);
+}
