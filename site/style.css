@@ -34,3 +34,18 @@ label input { margin-left: 0.5rem; }
   padding: 0.6rem 0;
   border-bottom: 1px solid var(--line);
 }
+
+.summary { font-size: 1.2rem; }
+
+.gaps { display: flex; flex-wrap: wrap; gap: 0.5rem; padding: 0; list-style: none; }
+.gaps li { padding: 0.2rem 0.7rem; border: 1px solid var(--warning); border-radius: 1rem; }
+
+.scrolls { overflow-x: auto; }
+table { width: 100%; border-collapse: collapse; font-variant-numeric: tabular-nums; }
+th, td { padding: 0.3rem 0.7rem; text-align: right; white-space: nowrap; }
+tr { border-bottom: 1px solid var(--line); }
+
+/* The table is newest first, so a gap is below the frame that starts a run. */
+tr.starts-run:not(:last-child) { border-bottom: 3px dashed var(--warning); }
+
+.pager { display: flex; gap: 1.5rem; margin-top: 1rem; }

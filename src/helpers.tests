@@ -29,3 +29,10 @@ pub fn with_tower(scene: fn()) {
     scene()
   })
 }
+
+// Uploads an unbroken run of frames to "tower".
+pub fn shoot(first: Int, exposures: [F64]) {
+  for i, stops in exposures {
+    expect send_frame("tower", frame(first + i, stops)).status() == 201
+  }
+}

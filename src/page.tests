@@ -1,7 +1,7 @@
 // These run the real page, in a simulated browser, against the real server.
-import test_tabs { css, open_tab }
-import server/scenarios
-import ./helpers { frame, send_frame, with_server, with_tower }
+import test_tabs { BrowserTab, css, open_tab }
+import server/scenarios { becomes_true, kill, start, wait }
+import ./helpers { frame, send_frame, shoot, with_server, with_tower }
 
 with scenarios, test_tabs
 
@@ -29,5 +29,98 @@ test "an empty server says what to do, and an unknown address says so" {
   with_server(() => {
     expect open_tab("/").is_visible("There are no projects yet. Add one for each camera.")
     expect open_tab("/nowhere").is_visible("There's no such page")
+  })
+}
+
+fn column(tab: BrowserTab, number: Int) -> List<Text> {
+  tab.texts(css("tbody tr > :nth-child({number})"))
+}
+
+fn shows_soon(tab: BrowserTab, text: Str) -> Bool { becomes_true(3s, () => tab.is_visible(text)) }
+
+test "the gaps and the table follow the frames as they arrive" {
+  with_tower(() => {
+    tab = open_tab("/")
+    tab.click("tower")
+    expect tab.is_visible("/api/projects/tower/frames")
+
+    shoot(1, [1.0, 2.5, 1.0])
+    shoot(6, [-4.0])
+    expect shows_soon(tab, "4 frames received (1–6), 2 missing")
+    expect tab.texts(css(".gaps li")) == ["4–5 2 missing"]
+    expect column(tab, 1) == ["6", "3", "2", "1"]
+    expect column(tab, 2)[0] == "2027-01-15 08:06:00"
+    expect column(tab, 3) == ["-4.000", "1.000", "2.500", "1.000"]
+    expect column(tab, 4) == ["-4.000", "1.000", "1.000", "1.000"]
+    expect column(tab, 5) == ["6", "1–3", "1–3", "1–3"]
+    expect column(tab, 6) == ["none", "none", "-1.500", "none"]
+    expect tab.texts(css(".starts-run th")) == ["6", "1"]
+
+    shoot(4, [1.0, 1.0])
+    expect shows_soon(tab, "There are no gaps.")
+    expect column(tab, 6) == ["+5.000", "none", "none", "none", "-1.500", "none"]
+  })
+}
+
+test "the page catches up after a restart, an outage and a time in the background" {
+  with_tower(() => {
+    tab = open_tab("/projects/tower")
+    wait(5s)
+    kill()
+    expect shows_soon(tab, "Reconnecting. This may be out of date.")
+    start([])
+    shoot(1, [0.0])
+    expect shows_soon(tab, "1 frame received (1), 0 missing")
+
+    tab.set_network(:offline)
+    shoot(2, [0.0])
+    wait(20s)
+    tab.set_network(:ok)
+    expect becomes_true(20s, () => tab.is_visible("2 frames received (1–2), 0 missing"))
+
+    tab.hide()
+    shoot(3, [0.0])
+    wait(5s)
+    tab.show()
+    expect shows_soon(tab, "3 frames received (1–3), 0 missing")
+    expect tab.count(css(".problem")) == 0
+  })
+}
+
+test "a frame that arrives while the page is reading isn't missed" {
+  with_tower(() => {
+    tab = open_tab("/projects/tower")
+    wait(5s)
+    tab.set_network(:late_reply(3s), only: "GET /api/projects/tower/gaps")
+    shoot(1, [0.0])
+    wait(1s)
+    shoot(2, [0.0])
+    expect becomes_true(10s, () => tab.is_visible("2 frames received (1–2), 0 missing"))
+  })
+}
+
+test "a long table and a long list of gaps are shown a part at a time" {
+  with_tower(() => {
+    for sequence in 0..=204 by 2 { shoot(sequence, [0.0]) }
+    tab = open_tab("/projects/tower")
+    expect column(tab, 1).size == 50 and column(tab, 1).last() == "106"
+    tab.click("Older frames")
+    expect column(tab, 1).first() == "104"
+    tab.click("Older frames")
+    expect column(tab, 1) == ["4", "2", "0"] and not tab.is_visible("Older frames")
+    tab.click("Newest frames")
+    expect column(tab, 1).first() == "204"
+
+    expect tab.texts(css(".gaps a")).first() == "5"
+    tab.click("Show earlier gaps (2 more)")
+    expect tab.count(css(".gaps a")) == 102
+    tab.click("1")
+    expect column(tab, 1) == ["10", "8", "6", "4", "2", "0"]
+  })
+}
+
+test "a project that doesn't exist says so" {
+  with_server(() => {
+    expect open_tab("/projects/nowhere").is_visible("There's no such project.")
   })
 }

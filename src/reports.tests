@@ -1,7 +1,7 @@
 import json
 import tasks
 import server/scenarios { Reply, anonymous }
-import ./helpers { create_project, frame, send_frame, with_tower }
+import ./helpers { create_project, frame, send_frame, shoot, with_tower }
 
 with scenarios
 
@@ -27,12 +27,6 @@ test "gaps open, split and close as frames arrive in any order" {
 
 fn read_table(query: Str = "") -> api.TablePage {
   json.decode<api.TablePage>(get("tower/deflicker?{query}").body)
-}
-
-fn shoot(first: Int, exposures: [F64]) {
-  for i, stops in exposures {
-    expect send_frame("tower", frame(first + i, stops)).status() == 201
-  }
 }
 
 test "the table gives each frame's window, median and correction in stops" {

@@ -1,3 +1,4 @@
+import ./project_screen
 import ./projects_screen
 
 view NotFound() at else {
