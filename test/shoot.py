@@ -1,0 +1,136 @@
+#!/usr/bin/env python3
+"""Runs the built server on real sockets and files.
+
+It uploads a shuffled shoot from several connections, and the largest frame that's allowed. Then it
+kills the server, and compares the gaps and the table with answers from Python's own 16-bit floats
+and median. Set FRAMES to try a longer shoot.
+"""
+import hashlib
+import http.client
+import json
+import os
+import random
+import statistics
+import struct
+import subprocess
+from concurrent.futures import ThreadPoolExecutor
+from contextlib import closing
+
+FRAME_COUNT = int(os.environ.get("FRAMES", 3000))
+MAX_FRAME_BYTES = 256 << 20
+UPLOADERS = 16
+
+
+def start():
+    server = subprocess.Popen([os.environ["PROGRAM"]], stdout=subprocess.PIPE)
+    assert server.stdout.readline(), "the server didn't start"
+    return server
+
+
+def connect():
+    return closing(http.client.HTTPConnection("127.0.0.1", int(os.environ["PORT"]), timeout=120))
+
+
+def call(method, path, body=None, headers={}):
+    with connect() as connection:
+        connection.request(method, path, body, headers)
+        reply = connection.getresponse()
+        return reply.status, reply.read()
+
+
+def get_json(path):
+    status, body = call("GET", path)
+    assert status == 200, (path, status, body)
+    return json.loads(body)
+
+
+def create_project(name):
+    body = json.dumps({"name": name})
+    assert call("POST", "/api/projects", body, {"content-type": "application/json"})[0] == 201
+
+
+def frame(sequence, stops, pixels=b"pixels"):
+    return struct.pack(">4sIQe", b"TLF1", sequence, 1_800_000_000_000 + sequence, stops) + pixels
+
+
+def plan_runs(rng):
+    """Returns unbroken runs of (sequence, exposure), with FRAME_COUNT frames in all."""
+    runs, sequence = [[]], 100
+    for _ in range(FRAME_COUNT):
+        if runs[-1] and rng.random() < 0.1:
+            runs.append([])
+            sequence += rng.choice([1, 1, 2, 500])
+        (stops,) = struct.unpack("e", struct.pack("e", rng.choice([1.5, rng.gauss(0, 4)])))
+        runs[-1].append((sequence, stops))
+        sequence += 1
+    return runs
+
+
+def upload_all(shots):
+    with connect() as connection:
+        for sequence, stops in shots:
+            connection.request("POST", "/api/projects/tower/frames", frame(sequence, stops))
+            reply = connection.getresponse()
+            body = reply.read()
+            assert reply.status == 201, (reply.status, body)
+
+
+def check_reports(runs):
+    gaps = [{"first": a[-1][0] + 1, "last": b[0][0] - 1} for a, b in zip(runs, runs[1:])]
+    assert get_json("/api/projects/tower/gaps")["gaps"] == gaps
+
+    expected = []
+    for run in runs:
+        for at, (sequence, stops) in enumerate(run):
+            median = statistics.median(near for _, near in run[max(at - 3, 0) : at + 4])
+            expected.append((sequence, stops, median, median - stops))
+
+    table, cursor = [], 0
+    while cursor is not None:
+        page = get_json(f"/api/projects/tower/deflicker?limit=10000&from={cursor}")
+        table += [(e["sequence"], e["exposure"], e["median"], e["correction"]) for e in page["entries"]]
+        cursor = page["next"]
+    assert table == expected
+
+
+def upload_largest(rng):
+    """Returns the frame's hash."""
+    path = "/api/projects/large/frames"
+    largest = frame(1, 0, rng.randbytes(1 << 20) * 256)[:MAX_FRAME_BYTES]
+    assert call("POST", path, largest)[0] == 201
+
+    # This client sends its whole body before it reads, and still has to learn why it was refused.
+    assert call("POST", path, largest)[0] == 409
+    assert call("POST", path, headers={"content-length": str(MAX_FRAME_BYTES + 1)})[0] == 413
+    return hashlib.sha256(largest).digest()
+
+
+def main():
+    rng = random.Random(1)
+    runs = plan_runs(rng)
+    shots = [shot for run in runs for shot in run]
+    rng.shuffle(shots)
+
+    server = start()
+    try:
+        assert call("GET", "/")[0] == 200
+        create_project("tower")
+        create_project("large")
+        largest_hash = upload_largest(rng)
+        with ThreadPoolExecutor(UPLOADERS) as pool:
+            list(pool.map(upload_all, [shots[i::UPLOADERS] for i in range(UPLOADERS)]))
+
+        server.kill()
+        server.wait()
+        server = start()
+        check_reports(runs)
+        status, body = call("GET", "/api/projects/large/frames/1")
+        assert status == 200 and hashlib.sha256(body).digest() == largest_hash
+
+        server.terminate()
+        assert server.wait(30) == 0
+    finally:
+        server.kill()
+
+
+main()
