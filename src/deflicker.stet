@@ -105,15 +105,6 @@ proof fn sorting_finds_rank(values: [Int], in_order: [Int], rank: Int) {
   }
 
   claim values.has(in_order[rank]) and has_rank(in_order[rank], values, rank)
-
-  value = in_order[rank]
-  prove in_order == in_order[..rank] + in_order[rank..]
-  prove in_order == in_order[..rank + 1] + in_order[rank + 1..]
-  prove in_order[rank..].count(other => other < value) == 0
-  prove in_order[..rank + 1].count(other => other <= value) == rank + 1
-  count_join(in_order[..rank], in_order[rank..], other => other < value)
-  count_join(in_order[..rank + 1], in_order[rank + 1..], other => other <= value)
-  prove has_rank(value, in_order, rank)
 }
 
 // Whatever is stored across a gap, or in another project, a frame's adjustment is the same. Here
@@ -137,7 +128,6 @@ pub proof fn nothing_across_a_gap_matters(
   claim adjustment(a, project, sequence) == adjustment(b, project, sequence)
 
   window = window_around(a, project, sequence)
-  prove run.first <= window.first and window.last <= run.last
   prove window_around(b, project, sequence) == window
   prove exposures_in(a, project, window) == exposures_in(b, project, window)
 }

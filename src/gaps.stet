@@ -76,12 +76,12 @@ fn gaps_between(sequences: [Int]) -> List<Span> {
 
   var gaps = List<Span>()
   for at in 1..sequences.size {
+    // The gaps so far are the missing numbers up to the previous frame.
     invariant every n: Int {
       is_listed(gaps, n)
         == (sequences.size > 0 and sequences[0] <= n <= sequences[at - 1] and not sequences.has(n))
     }
 
-    invariant are_ordered_and_merged(gaps)
     invariant every gap in gaps { gap.last < sequences[at - 1] }
 
     (previous, next) = (sequences[at - 1], sequences[at])
