@@ -1,3 +1,78 @@
 # Time-Lapse Frame Sequencer
 
-An HTTP service that stores time-lapse frames, lists their gaps and builds a deflicker table.
+An HTTP service that stores a time-lapse camera's frames, lists the gaps in their sequence numbers, and builds a deflicker table from a moving median of exposure that never bridges a gap. A page shows the gaps and the table, and updates as frames arrive.
+
+**Nobody signs in,** so anyone who can reach the service can read and add frames.
+
+## Running it
+
+    stet build
+    tmp/main
+
+The page is at http://127.0.0.1:8080. `HOST` and `PORT` change that address, `HOSTS` lists the names that the service answers to, and `DATA` is the folder for its data (data/ by default).
+
+This creates a project, and uploads frames 1, 2, 3 and 6:
+
+    api=http://127.0.0.1:8080/api/projects
+    curl $api --json '{"name": "tower"}'
+
+    frame() {
+      python3 -c "import struct, sys, time; sys.stdout.buffer.write(
+        struct.pack('>4sIQe', b'TLF1', $1, int(time.time() * 1000), $2) + b'pixels')"
+    }
+
+    frame 1 1.0 | curl $api/tower/frames --data-binary @-
+    frame 2 2.5 | curl $api/tower/frames --data-binary @-
+    frame 3 1.0 | curl $api/tower/frames --data-binary @-
+    frame 6 4.0 | curl $api/tower/frames --data-binary @-
+
+    curl $api/tower/gaps        # one gap, from 4 to 5
+    curl $api/tower/deflicker   # frame 2 is corrected by -1.5, and the others by 0
+
+## A frame
+
+Numbers are big-endian.
+
+| Offset | Bytes | Field |
+|-|-|-|
+| 0 | 4 | `TLF1` |
+| 4 | 4 | Sequence number, unsigned |
+| 8 | 8 | Capture time, in milliseconds since 1970 (UTC), unsigned, up to the end of the year 9999 |
+| 16 | 2 | Exposure in stops, as a finite IEEE 754 16-bit float. More is brighter |
+| 18 | 1 or more | Pixels, in any encoding |
+
+## The deflicker table
+
+A frame's **window** is the frame and up to three on each side, stopping at a gap. Its **median** is the middle exposure in the window, or the mean of the two middle ones. Its **correction** is the median minus its own exposure: brighten the frame by that many stops.
+
+## Routes
+
+| Route | What it does |
+|-|-|
+| `GET /api/projects` | Lists the projects, with their counts of frames |
+| `POST /api/projects` | Creates one from `{"name": …}`. A name is 1 to 64 of `a-z`, `0-9` and `-`. One that's in use gets 409 `name_taken` |
+| `POST /api/projects/NAME/frames` | Stores the body as a frame, and replies 201 with its header's fields, `size` and `sha256`. A stored number gets 409 `duplicate_sequence`. A malformed frame gets 400 `too_short`, `bad_magic`, `bad_capture_time` or `bad_exposure` |
+| `GET /api/projects/NAME/frames/SEQUENCE` | Downloads a frame as it was uploaded |
+| `GET /api/projects/NAME/gaps` | Gives `frame_count`, `missing_count`, the range `received`, and all the `gaps`. A range is `{"first": 4, "last": 5}`, and includes both ends |
+| `GET /api/projects/NAME/deflicker` | Gives a page of `entries`, each with `sequence`, `captured_at`, `exposure`, `window`, `median` and `correction`. It takes `from` (a sequence number), `order` (`ascending` or `descending`) and `limit` (1,000 by default, and 10,000 at most). Pass `next` as `from` until it's null |
+| `GET /api/projects/NAME/events` | Sends the server-sent event `changed` at once, and again when frames arrive |
+| `GET /healthz` | Says whether the service is up |
+
+A refusal is `{"error": CODE, "message": …}`. A frame may be 256 MiB, a project may have 1,000,000 frames and 16 TiB, and there may be 1,000 projects. A million frames take about 1 GB of memory, with several readers.
+
+## What's proved, and what's tested
+
+These are proved for any stored frames, taking the store's library on trust:
+- The gaps are exactly the numbers missing between a project's lowest and highest frame, in order and merged into ranges.
+- A frame's window is just the frames of its own unbroken run that are at most three away, and its median is the median of their exposures. Nothing across a gap, or in another project, changes its median or its correction.
+- A frame's exposure plus its correction is its median, so a frame that equals its median gets no correction. A run of steady exposure gets none at all.
+- The step that saves a frame refuses it just when its number is already stored, and then changes nothing. No route replaces or removes a stored frame's record, which is also checked on every change.
+- Reading a header never panics.
+
+The proofs about exposure are in exact whole units. Converting to and from stops is only tested, though reading is tested for all 65,536 16-bit floats.
+
+These are only tested too:
+- Reading the header's fields, the counts, the table's paging, and the routes and their JSON.
+- That a frame's bytes come back unchanged, and that an acknowledged frame survives racing uploads, crashes, power failures and disk faults, in simulation.
+- The events and the page, in a simulated browser.
+- The built program, against Python's own floats and median, with the largest frame and a kill (test/shoot.py).
