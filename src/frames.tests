@@ -116,3 +116,19 @@ test "an upload that's cut off doesn't take its number" {
     expect send_frame("tower", bytes).status() == 201
   })
 }
+
+test "a slow upload that's overtaken doesn't replace the frame that finished first" {
+  with_tower(() => {
+    slow = frame(7, 1.0, "slow pixels")
+    begin_upload(slow.size)
+    _ = write_bytes("camera", slow[..20], 1s)  // Its number is still free when its header is read.
+    expect send_frame("tower", frame(7, 2.0, "quick pixels")).status() == 201
+
+    raw_reply = write_bytes("camera", slow[20..], 1s).bytes()
+    expect raw_reply.starts_with("HTTP/1.1 409 ")
+    expect raw_reply.contains(`"error":"duplicate_sequence"`)
+    expect fetch(7).bytes() == frame(7, 2.0, "quick pixels")
+    wait(1m)
+    expect count_files_containing("slow pixels") == 0
+  })
+}
