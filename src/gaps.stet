@@ -12,6 +12,8 @@ spec fn are_ordered_and_merged(gaps: [Span]) -> Bool {
     and every i in 1..gaps.size { gaps[i - 1].last + 1 < gaps[i].first }
 }
 
+spec fn number_count(gaps: [Span]) -> Int { gaps.sum(gap => gap.last - gap.first + 1) }
+
 pub fn report(frames: Frames, project: Str) -> api.GapReport {
   // `received` is the project's lowest and highest frame.
   claim if result.received is some(received) {
@@ -33,6 +35,14 @@ pub fn report(frames: Frames, project: Str) -> api.GapReport {
   }
 
   claim are_ordered_and_merged(result.gaps)
+
+  // The counts are of the project's frames, and of the numbers in its gaps.
+  claim result.frame_count == frames.count_in(:under(project))
+  claim result.missing_count == number_count(result.gaps)
+
+  // Each number from the lowest frame to the highest is counted once, as received or as missing.
+  claim result.frame_count + result.missing_count
+    == if result.received is some(received) { received.last - received.first + 1 } else { 0 }
 
   sequences = stored_sequences(frames, project)
   gaps = gaps_between(sequences)
@@ -58,6 +68,7 @@ spec fn is_rising(sequences: [Int]) -> Bool {
 
 fn stored_sequences(frames: Frames, project: Str) -> List<Int> {
   claim is_rising(result)
+  claim result.size == frames.count_in(:under(project))
   claim every n: Int { result.has(n) == is_stored(frames, project, n) }
 
   frames.all().under(project).keys().map(key => key.1)
@@ -73,6 +84,9 @@ fn gaps_between(sequences: [Int]) -> List<Span> {
   }
 
   claim are_ordered_and_merged(result)
+  claim if sequences.size > 0 {
+    sequences.size + number_count(result) == sequences[sequences.size - 1] - sequences[0] + 1
+  }
 
   var gaps = List<Span>()
   for at in 1..sequences.size {
@@ -83,6 +97,9 @@ fn gaps_between(sequences: [Int]) -> List<Span> {
     }
 
     invariant every gap in gaps { gap.last < sequences[at - 1] }
+    invariant if sequences.size > 0 {
+      at + number_count(gaps) == sequences[at - 1] - sequences[0] + 1
+    }
 
     (previous, next) = (sequences[at - 1], sequences[at])
     if previous + 1 < next { gaps.push(Span { first: previous + 1, last: next - 1 }) }
