@@ -1,7 +1,7 @@
 // Works out a frame's correction from a moving median of exposure. Everything here is in ticks
 // (exposure.stet), so nothing is rounded.
 import ../share/api { Span }
-import ./exposure { Exposure }
+import ./exposure { Exposure, Ticks }
 import ./frame_format { max_sequence, Sequence }
 import ./state { Frames, is_stored }
 
@@ -9,7 +9,7 @@ import ./state { Frames, is_stored }
 const radius = 3
 
 // `median` is over the frames in `window`. Adding `correction` to the frame's exposure gives it.
-pub data Adjustment { window: Span, median: Int, correction: Int }
+pub data Adjustment { window: Span, median: Ticks, correction: Ticks }
 
 spec fn stored_exposure(frames: Frames, project: Str, sequence: Int) -> Int {
   frames.row((project, sequence))?.exposure else 0
@@ -38,6 +38,8 @@ spec fn is_median(median: Int, values: [Int]) -> Bool {
 
 pub fn adjustment(frames: Frames, project: Str, sequence: Sequence) -> Adjustment {
   require frames.has((project, sequence))
+  claim never panics
+  claim terminates
 
   // The window is the frames of this one's unbroken run that are at most three away from it.
   claim every n: Int {
@@ -126,10 +128,6 @@ pub proof fn nothing_across_a_gap_matters(
   require not is_stored(a, project, run.first - 1), not is_stored(a, project, run.last + 1)
   require not is_stored(b, project, run.first - 1), not is_stored(b, project, run.last + 1)
   claim adjustment(a, project, sequence) == adjustment(b, project, sequence)
-
-  window = window_around(a, project, sequence)
-  prove window_around(b, project, sequence) == window
-  prove exposures_in(a, project, window) == exposures_in(b, project, window)
 }
 
 // Steady light is left alone, however bright the frames across a gap are.

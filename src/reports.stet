@@ -48,9 +48,29 @@ fn table_page(frames: Frames, project: Str, wanted: Wanted) -> api.TablePage {
   api.TablePage { entries: sequences.map(sequence => entry(frames, project, sequence)), next }
 }
 
+// Whether the entry is about a stored frame, and shows that frame's own time, exposure and
+// adjustment.
+spec fn is_accurate(entry: api.Entry, frames: Frames, project: Str) -> Bool {
+  sequence = Sequence.of(entry.sequence) else return false
+  frame = frames.row((project, sequence)) else return false
+  adjustment = deflicker.adjustment(frames, project, sequence)
+  entry.captured_at == frame.captured_at
+    and entry.window == adjustment.window
+    and entry.exposure == to_stops(frame.exposure)
+    and entry.median == to_stops(adjustment.median)
+    and entry.correction == to_stops(adjustment.correction)
+}
+
 fn entry(frames: Frames, project: Str, sequence: Sequence) -> api.Entry {
+  claim result.sequence == sequence and is_accurate(result, frames, project)
+
+  // The numbers that a reader sees agree with each other, even after they've become floats.
+  claim (result.correction == 0.0) == (result.exposure == result.median)
+  claim (result.exposure + result.correction - result.median).abs() <= 1e-8
+
   frame = frames.get((project, sequence)) else panic("the frame isn't stored")
   adjustment = deflicker.adjustment(frames, project, sequence)
+  proof exposure.sum_survives_conversion(frame.exposure, adjustment.correction, adjustment.median)
   api.Entry {
     sequence,
     captured_at: frame.captured_at,
