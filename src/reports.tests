@@ -1,7 +1,9 @@
 import json
 import tasks
 import server/scenarios { Reply, anonymous }
+import server/store
 import ./helpers { create_project, frame, send_frame, shoot, with_tower }
+import ./state { fake_frame }
 
 with scenarios
 
@@ -98,6 +100,13 @@ test "the table is the same however it's cut into pages" {
       expect get("tower/deflicker?{query}").status() == 400
     }
   })
+}
+
+test "a page has 1,000 entries unless the reader asks for another number" {
+  var frames: Frames = store.Table()
+  for sequence in 0..1_001 { frames.put(("tower", sequence), fake_frame()) }
+  page = table_page(frames, "tower", Wanted { from: none })
+  expect page.entries.size == 1_000 and page.next == 1_000
 }
 
 test "frames that are uploaded at the same time all reach the gaps and the table" {
