@@ -12,7 +12,7 @@ import server/saved_state
 import ./frames
 import ./projects
 import ./reports
-import ./state { database, store_options }
+import ./state { database, State, store_options }
 
 fn add_routes(edit router: http.Router<()>, page: http.StaticSite) {
   projects.add_routes(edit router)
@@ -22,8 +22,18 @@ fn add_routes(edit router: http.Router<()>, page: http.StaticSite) {
   router.public_site("GET /*", page)
 }
 
-// HOSTS lists the names that the server answers to, and DATA is the folder for its data.
 pub fn main() {
+  // A project gets the room that README.md promises. The tests of a full one call `serve` with
+  // less.
+  claim before saved_state.Database<State>.open(_, options) {
+    options.files.max_files_per_owner == 1_000_000 and options.files.max_bytes_per_owner == 16 << 40
+  }
+
+  serve(store_options)
+}
+
+// HOSTS lists the names that the server answers to, and DATA is the folder for its data.
+pub fn serve(options: saved_state.Options) {
   system.private_file_modes()  // so that this machine's other users can't read what it saves
   host = settings.host("HOST") else "127.0.0.1"
   port = settings.port("PORT") else 8080
@@ -32,7 +42,7 @@ pub fn main() {
 
   // Check the settings first, since opening the data may upgrade it, and that can't be undone.
   http_config.validate(host)
-  with saved_state.Store = database.open(store_options) {
+  with saved_state.Store = database.open(options) {
     // Up to four cores serve requests. They share what's provided above, and each has its own
     // copy of anything that's created inside this call.
     cores.each(config.core_count(port), _ => {
