@@ -29,9 +29,25 @@ pub table FormatError | message: Literal {
   bad_exposure        | "The exposure has to be a finite number."
 }
 
+// The exposure at offset 16, or none if it isn't a finite number.
+spec fn exposure_field(start: [u8]) -> Exposure? { exposure.from_half(try start.be16(16)) }
+
 // Reads a frame's header. `start` is the whole frame, or at least its first `min_frame_size` bytes.
 pub fn parse_header(start: [u8]) -> Header {
   claim never panics
+
+  // A frame is accepted just if it follows the format.
+  claim succeeds
+    == (start.size > 18
+      and start[..4] == "TLF1".bytes
+      and big_endian(start[8..16]) <= 253_402_300_799_999
+      and exposure_field(start) is not none)
+
+  claim if succeeds {
+    result.sequence == big_endian(start[4..8])
+      and result.captured_at.ms() == big_endian(start[8..16])
+      and result.exposure == exposure_field(start)
+  }
 
   if start.size < min_frame_size { fail FormatError.too_short }
   if not start.starts_with(magic) { fail FormatError.bad_magic }

@@ -23,6 +23,14 @@ pub fn add_routes(edit router: http.Router<()>) {
 // The body goes to disk as it arrives. This uses `attachments.create` because `receive` wouldn't
 // show it the header.
 fn upload(_: Anyone<NoLimit>, edit out: http.Stream, project: Str, request: Request) {
+  // What's saved is the header that this upload began with, under the project in its address.
+  claim before add_frame(_, saved_in, saved, _) {
+    saved_in == project and any frame_format.parse_header(_) returned parsed { parsed == saved }
+  }
+
+  // An uploader is told that its frame is stored only after the change that saves it has succeeded.
+  claim before http.Stream.send(_, _) { attachments.create returned _ }
+
   projects.check_exists(database.state(), project)
   start = read_start(edit out, request)
   header = frame_format.parse_header(start) catch e {
