@@ -1,7 +1,9 @@
 import codec
 import sha256
 import tasks
-import server/scenarios { anonymous, close, count_files_containing, power_loss, wait, write_bytes }
+import server/scenarios {
+  anonymous, close, count_files_containing, power_loss, set_disk_fault, wait, write_bytes,
+}
 import ./helpers { create_project, frame, send_frame, with_tower }
 
 with scenarios
@@ -105,7 +107,7 @@ test "a frame that arrives a byte at a time is stored whole" {
   })
 }
 
-test "an upload that's cut off doesn't take its number" {
+test "an upload that's cut off leaves no file, and doesn't take its number" {
   with_tower(() => {
     bytes = frame(7)
     begin_upload(bytes.size)
@@ -113,6 +115,7 @@ test "an upload that's cut off doesn't take its number" {
     close("camera")
     wait(1s)
     expect fetch(7).status() == 404
+    expect count_files_containing("TLF1") == 0
     expect send_frame("tower", bytes).status() == 201
   })
 }
@@ -130,5 +133,72 @@ test "a slow upload that's overtaken doesn't replace the frame that finished fir
     expect fetch(7).bytes() == frame(7, 2.0, "quick pixels")
     wait(1m)
     expect count_files_containing("slow pixels") == 0
+  })
+}
+
+test "an upload's idempotency key is ignored" {
+  with_tower(() => {
+    camera = anonymous().with_header("idempotency-key", "same-every-time")
+    statuses = [1, 1, 2].map(sequence => {
+      camera.call_with_bytes("POST", "/api/projects/tower/frames", frame(sequence)).status()
+    })
+
+    expect statuses == [201, 409, 201]
+    expect fetch(2).bytes() == frame(2)
+  })
+}
+
+test "an upload that meets a full disk leaves nothing, and works once there's room" {
+  with_tower(() => {
+    expect send_frame("tower", frame(1)).status() == 201
+    set_disk_fault(:full)
+    expect send_frame("tower", frame(3, 0.0, "no room")).status() == 507
+    expect fetch(1).bytes() == frame(1) and fetch(3).status() == 404
+
+    set_disk_fault(:ok)
+    wait(1m)
+    expect count_files_containing("no room") == 0
+    expect send_frame("tower", frame(3)).status() == 201
+  })
+}
+
+test "whatever fails, the gaps and the files on disk are those of the frames that were stored" {
+  with_tower(() => {
+    for sequence in [1, 3] { expect send_frame("tower", frame(sequence)).status() == 201 }
+    risky = frame(2, 0.0, "risky pixels")
+    reply = simulate(() => send_frame("tower", risky))
+    is_stored = fetch(2).status() == 200
+    if reply.end is :status(201) { expect is_stored }
+
+    // Whatever a reader has seen by now outlasts a power failure too.
+    expect send_frame("tower", frame(4)).status() == 201
+    power_loss()
+    scenarios.start([])
+    for sequence in [1, 3, 4] { expect fetch(sequence).bytes() == frame(sequence) }
+    expect if is_stored { fetch(2).bytes() == risky } else { fetch(2).status() == 404 }
+
+    gaps = anonymous().get("/api/projects/tower/gaps").json_at("gaps")
+    expect gaps == if is_stored { "[]" } else { `[{"first":2,"last":2}]` }
+    wait(1m)
+    expect count_files_containing("risky pixels") == Int(is_stored)
+  })
+}
+
+test "a frame that's sent in chunks is stored only if its last chunk arrives" {
+  with_tower(() => {
+    bytes = frame(7, 1.5)
+    head = "POST /api/projects/tower/frames HTTP/1.1\r\nhost: 127.0.0.1\r\n"
+      + "transfer-encoding: chunked\r\n\r\n"
+    unfinished = concat([head, "{bytes.size.hex(2)}\r\n", bytes, "\r\n"])
+
+    // Nothing in a frame says how long it is, so this one would look whole.
+    _ = write_bytes("camera", unfinished, 1s)
+    close("camera")
+    wait(1s)
+    expect fetch(7).status() == 404 and count_files_containing("TLF1") == 0
+
+    finished = concat([unfinished, "0\r\n\r\n"])
+    expect write_bytes("camera", finished, 1s).bytes().starts_with("HTTP/1.1 201 ")
+    expect fetch(7).bytes() == bytes
   })
 }
