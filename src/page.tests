@@ -99,6 +99,63 @@ test "a frame that arrives while the page is reading isn't missed" {
   })
 }
 
+test "a read that fails is tried again, though no more frames arrive" {
+  with_tower(() => {
+    tab = open_tab("/projects/tower")
+    wait(5s)
+    tab.set_network(:lost_request(3), only: "GET /api/projects/tower/{each("gaps", "deflicker")}")
+    shoot(1, [0.0])
+    expect becomes_true(2s, () => tab.count(css(".problem")) == 1)
+    expect becomes_true(10s, () => tab.is_visible("1 frame received (1), 0 missing"))
+    expect column(tab, 1) == ["1"] and tab.count(css(".problem")) == 0
+  })
+}
+
+// How many times the page has been sent the gaps.
+fn read_count(tab: BrowserTab) -> Int { tab.received_text().count(`"missing_count"`) }
+
+test "the page reads at most once a second in a burst, and not at all while nothing changes" {
+  with_tower(() => {
+    tab = open_tab("/projects/tower")
+    wait(5s)
+    (count_before, began) = (read_count(tab), Clock.monotonic())
+    for sequence in 1..=40 {
+      shoot(sequence, [0.0])
+      wait(100ms)
+    }
+
+    expect shows_soon(tab, "40 frames received (1–40), 0 missing")
+    expect 3 <= read_count(tab) - count_before <= (Clock.monotonic() - began).seconds() + 1
+
+    wait(2s)
+    settled_count = read_count(tab)
+    wait(1m)
+    expect read_count(tab) == settled_count
+  })
+}
+
+test "a hidden tab rests, even if its last read failed" {
+  with_tower(() => {
+    tab = open_tab("/projects/tower")
+    wait(5s)
+    if each(false, true) {
+      tab.set_network(:lost_request(1), only: "GET /api/projects/tower/gaps")
+    }
+
+    shoot(1, [0.0])
+    wait(300ms)
+    tab.hide()
+
+    count_when_hidden = read_count(tab)
+    shoot(2, [0.0])
+    wait(1m)
+    expect read_count(tab) == count_when_hidden
+
+    tab.show()
+    expect shows_soon(tab, "2 frames received (1–2), 0 missing")
+  })
+}
+
 test "a long table and a long list of gaps are shown a part at a time" {
   with_tower(() => {
     for sequence in 0..=204 by 2 { shoot(sequence, [0.0]) }

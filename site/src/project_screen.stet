@@ -41,7 +41,7 @@ view ProjectScreen(name: Text, from: Int? = none) at "/projects/{name}" {
       }
 
       await sleep(1s)
-      await until @is_stale
+      await until @is_stale and tab.visible
     }
   }
 
