@@ -12,15 +12,27 @@ pub fn add_routes(edit router: http.Router<()>) {
 }
 
 fn list(_: Anyone, request: Request) -> api.ProjectList {
-  database.read(request, state => {
-    projects = state.projects.all().map(row => api.Project {
-      name: row.key(),
-      created_at: row.value().created_at,
-      frame_count: state.frames.count_under(row.key()),
-    })
+  database.read(request, state => project_list(state))
+}
 
-    api.ProjectList { projects }
+fn project_list(state: State) -> api.ProjectList {
+  // It has every project and no other, each with its own count of frames.
+  claim every name: Text {
+    (any project in result.projects { project.name == name })
+      == (state.projects.row(name) is not none)
+  }
+
+  claim every project in result.projects {
+    project.frame_count == state.frames.count_in(:under(project.name))
+  }
+
+  projects = state.projects.all().map(row => api.Project {
+    name: row.key(),
+    created_at: row.value().created_at,
+    frame_count: state.frames.count_under(row.key()),
   })
+
+  api.ProjectList { projects }
 }
 
 fn create(_: Anyone<NoLimit>, request: Request, new: api.NewProject) -> Response {
