@@ -6,6 +6,8 @@ limits src/main.stet
   may read $BACKUP_SENT
   // `including` lets an operator link a subfolder to another disk, which they name in MORE_DATA.
   may edit ($DATA or data) including $MORE_DATA
+  // So that no route can opt out of the proof that a stored frame is kept.
+  nobody may use saved_state.Tx.skip_proof
 
 shared share/  // Both the server and the page may import these files, so anyone can read them.
 
