@@ -3,7 +3,8 @@
 
 It uploads a shuffled shoot from several connections, and the largest frame that's allowed. Then it
 kills the server, and compares the gaps and the table with answers from Python's own 16-bit floats
-and median. Set FRAMES to try a longer shoot.
+and median. Set FRAMES to try a longer shoot. FRAMES=1000000 fills the project, and then also checks
+that one more frame is refused.
 """
 import hashlib
 import http.client
@@ -18,6 +19,7 @@ from contextlib import closing
 
 FRAME_COUNT = int(os.environ.get("FRAMES", 3000))
 MAX_FRAME_BYTES = 256 << 20
+MAX_FRAME_COUNT = 1_000_000
 UPLOADERS = 16
 
 
@@ -77,7 +79,13 @@ def upload_all(shots):
 
 def check_reports(runs):
     gaps = [{"first": a[-1][0] + 1, "last": b[0][0] - 1} for a, b in zip(runs, runs[1:])]
-    assert get_json("/api/projects/tower/gaps")["gaps"] == gaps
+    first, last = runs[0][0][0], runs[-1][-1][0]
+    assert get_json("/api/projects/tower/gaps") == {
+        "frame_count": FRAME_COUNT,
+        "missing_count": last - first + 1 - FRAME_COUNT,
+        "received": {"first": first, "last": last},
+        "gaps": gaps,
+    }
 
     expected = []
     for run in runs:
@@ -102,6 +110,12 @@ def upload_largest(rng):
     # This client sends its whole body before it reads, and still has to learn why it was refused.
     assert call("POST", path, largest)[0] == 409
     assert call("POST", path, headers={"content-length": str(MAX_FRAME_BYTES + 1)})[0] == 413
+
+    # Sent in chunks, a frame isn't known to be too large until its last byte.
+    chunks = iter([frame(2, 0, b""), largest[18:], b"!"])
+    assert call("POST", path, chunks)[0] == 413
+    assert call("GET", path + "/2")[0] == 404
+    assert call("POST", path, frame(2, 0))[0] == 201
     return hashlib.sha256(largest).digest()
 
 
@@ -119,6 +133,9 @@ def main():
         largest_hash = upload_largest(rng)
         with ThreadPoolExecutor(UPLOADERS) as pool:
             list(pool.map(upload_all, [shots[i::UPLOADERS] for i in range(UPLOADERS)]))
+        if FRAME_COUNT == MAX_FRAME_COUNT:
+            status, body = call("POST", "/api/projects/tower/frames", frame(0, 0))
+            assert (status, json.loads(body)["error"]) == (507, "too_many_files")
 
         server.kill()
         server.wait()
