@@ -71,7 +71,9 @@ fn stored_sequences(frames: Frames, project: Str) -> List<Int> {
   claim result.size == frames.count_in(:under(project))
   claim every n: Int { result.has(n) == is_stored(frames, project, n) }
 
-  frames.all().under(project).keys().map(key => key.1)
+  keys = frames.all().under(project).keys()
+  prove every key in keys { key.0 == project and is_stored(frames, project, key.1) }
+  keys.map(key => key.1)
 }
 
 fn gaps_between(sequences: [Int]) -> List<Span> {
