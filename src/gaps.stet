@@ -99,6 +99,8 @@ fn gaps_between(sequences: [Int]) -> List<Span> {
     }
 
     invariant every gap in gaps { gap.last < sequences[at - 1] }
+
+    // The frames so far and their gaps add up to every number up to the previous frame.
     invariant if sequences.size > 0 {
       at + number_count(gaps) == sequences[at - 1] - sequences[0] + 1
     }
