@@ -64,15 +64,22 @@ A refusal is `{"error": CODE, "message": …}`. A frame may be 256 MiB, a projec
 
 These are proved for any stored frames, taking the store's library on trust:
 - The gaps are exactly the numbers missing between a project's lowest and highest frame, in order and merged into ranges.
-- A frame's window is just the frames of its own unbroken run that are at most three away, and its median is the median of their exposures. Nothing across a gap, or in another project, changes its median or its correction.
+- `frame_count` is the number of the project's frames, in its gaps and in the list of projects, which has every project. `missing_count` is how many numbers its gaps have. Together they count each number from the lowest frame to the highest once.
+- A frame's window is just the frames of its own unbroken run that are at most three away, and its median is the median of their exposures. Nothing across a gap, or in another project, changes its median or its correction. Working them out for a stored frame never panics.
 - A frame's exposure plus its correction is its median, so a frame that equals its median gets no correction. A run of steady exposure gets none at all.
+- Each entry of the table has its own frame's capture time, exposure, window, median and correction. The exposure, the median and the correction are within a billionth of a stop of the exact values, and the correction is 0 just when the exposure equals the median.
+- A page of the table has just the stored frames from `from` up to `next`, once each and in the order that was asked for. It has no more than `limit`, only the last page is short, and `next` is a stored frame.
+- A header is accepted just when it follows the format, its sequence number and capture time are those in its bytes, and reading it never panics. Decoding the 16-bit float, and telling whether it's finite, is only tested, though for all 65,536 of them.
+- An upload saves only the header that it read, under the project in its address, and replies with success only after the change that saves it has succeeded.
 - The step that saves a frame refuses it just when its number is already stored, and then changes nothing. No route replaces or removes a stored frame's record, which is also checked on every change.
-- Reading a header never panics.
+- The store is opened with room for 1,000,000 frames and 16 TiB in each project.
 
-The proofs about exposure are in exact whole units. Converting to and from stops is only tested, though reading is tested for all 65,536 16-bit floats.
+The proofs stop at the functions that build the gaps, a page and the list of projects. Reading a request's address and query, passing them to those functions and writing the JSON are only tested, partly by comparing the server with a plain list of frames over generated uploads (src/model.tests).
+
+The limits on frames, bytes and projects are checked on every change as the server runs. Their refusals are only tested, as is that one leaves the frames, the gaps and the table as they were (src/limits.tests). Those tests have the real limit of 1,000 projects, but room for just three frames and 1,000 bytes in each. `FRAMES=1000000` makes test/shoot.py fill a real project, which takes about 8 minutes. Nothing has tried 16 TiB.
 
 These are only tested too:
-- Reading the header's fields, the counts, the table's paging, and the routes and their JSON.
-- That a frame's bytes come back unchanged, and that an acknowledged frame survives racing uploads, crashes, power failures and disk faults, in simulation.
+- That converting to stops rounds nothing at all.
+- That a frame's bytes come back unchanged, that an acknowledged frame survives racing uploads, crashes, power failures and disk faults, and that a failed upload leaves no file, in simulation.
 - The events and the page, in a simulated browser.
-- The built program, against Python's own floats and median, with the largest frame and a kill (test/shoot.py).
+- The built program, against Python's own floats and median, with the largest frame, one that's a byte larger, and a kill (test/shoot.py).
