@@ -20,6 +20,6 @@
 - Sequence numbers alone decide the order, the gaps and the runs. Capture times are shown, but needn't rise, since a reboot can reset a camera's clock.
 - Frames may arrive in any order. The table is always worked out from the frames stored now, so a new frame can change the entries of up to three frames on each side. A reader who pages through the table during uploads sees each page as it was when it was read.
 - A repeat is refused even if its bytes are the same, and an upload's `idempotency-key` header is ignored. So an uploader that retries after a lost reply may get 409 for its own frame, and can download the frame to compare.
-- An upload that's malformed or cut off doesn't use up its number.
+- An upload that's malformed or cut off doesn't use up its number. One that arrived whole is still saved if its connection then breaks, so its frame may be missing for a moment and then appear.
 - A frame that's too large gets 413. A full project gets 507 `too_many_files` for its count of frames, or 403 `over_quota` for its bytes, but a repeat still gets 409. One project too many gets 409 `conflict`. A full disk gets 507 too.
 - The page reads again at most once a second, and rests while its tab is hidden. It shows the table newest first, 50 frames at a time and to three decimal places, and the last 100 gaps until it's asked for more. The API's numbers aren't rounded.

@@ -63,6 +63,11 @@ test "whatever fails, an acknowledged frame is kept, and no frame is stored in p
   with_tower(() => {
     replies = simulate(() => tasks.map_index(2, i => send_frame("tower", frame(i))))
     for i, reply in replies {
+      if reply.end is :status(201) { expect fetch(i).bytes() == frame(i) }
+    }
+
+    wait(10s)  // An upload whose connection broke may still be on its way to the disk.
+    for i, reply in replies {
       is_stored = fetch(i).status() == 200
       if reply.end is :status(201) { expect is_stored }
 
@@ -167,6 +172,8 @@ test "whatever fails, the gaps and the files on disk are those of the frames tha
     for sequence in [1, 3] { expect send_frame("tower", frame(sequence)).status() == 201 }
     risky = frame(2, 0.0, "risky pixels")
     reply = simulate(() => send_frame("tower", risky))
+    if reply.end is :status(201) { expect fetch(2).bytes() == risky }
+    wait(10s)  // An upload whose connection broke may still be on its way to the disk.
     is_stored = fetch(2).status() == 200
     if reply.end is :status(201) { expect is_stored }
 
@@ -199,6 +206,20 @@ test "a frame that's sent in chunks is stored only if its last chunk arrives" {
 
     finished = concat([unfinished, "0\r\n\r\n"])
     expect write_bytes("camera", finished, 1s).bytes().starts_with("HTTP/1.1 201 ")
+    expect fetch(7).bytes() == bytes
+  })
+}
+
+test "a whole upload whose connection breaks as it's being saved is kept, and its retry gets 409" {
+  with_tower(() => {
+    bytes = frame(7, 1.0, "first try")
+    set_disk_fault(:slow(700ms))
+    begin_upload(bytes.size)
+    _ = write_bytes("camera", bytes, 1s)
+    close("camera")
+
+    expect fetch(7).status() == 404  // It isn't on the disk yet.
+    expect send_frame("tower", frame(7, 1.0, "second try")).status() == 409
     expect fetch(7).bytes() == bytes
   })
 }
