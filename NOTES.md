@@ -6,6 +6,7 @@
 - **How wide is the moving median?** It's taken to be seven frames: the frame, and up to three on each side.
 - **What if a camera starts counting again after a reboot?** Its frames repeat stored numbers, so they're refused, as SPEC.md says. They need a new project.
 - **Should anything be deletable?** SPEC.md doesn't say so, and nothing is.
+- **Does a stray file after a power failure matter?** If the power fails during an upload, and the disk has reordered changes to folders or has just failed to sync, `server/attachments` can leave that upload's file in DATA/blobs for good. No route shows it and its number stays free, so it's taken to be just wasted disk space. Removing it would mean deleting from the library's folder behind its back.
 
 ## What must always hold
 1. The gaps that I'm shown are exactly the numbers missing between my lowest and highest frame, in order and merged into ranges.

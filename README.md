@@ -80,6 +80,6 @@ The limits on frames, bytes and projects are checked on every change as the serv
 
 These are only tested too:
 - That converting to stops rounds nothing at all.
-- That a frame's bytes come back unchanged, that an acknowledged frame survives racing uploads, crashes, power failures and disk faults, and that a failed upload leaves no file, in simulation.
+- That a frame's bytes come back unchanged, that an acknowledged frame survives racing uploads, crashes, power failures and disk faults, and that a failed upload leaves no frame, in simulation. Its file is removed too, at the latest when the server starts after saving something else, except after some power failures (NOTES.md).
 - The events and the page, in a simulated browser.
 - The built program, against Python's own floats and median, with the largest frame, one that's a byte larger, and a kill (test/shoot.py).
