@@ -1,3 +1,4 @@
+import tasks
 import server/store
 import ./state { fake_frame }
 
@@ -35,4 +36,15 @@ test "the gaps are those that a search of every number finds" (drawn: List<u8>) 
   found = report_for(sequences)
   expect found.gaps == expected
   expect found.missing_count == missing_count and found.frame_count == Set.of(sequences).size
+}
+
+// A server whose memory is full gives a request only about 1% of it.
+test "the gaps of a long shoot are found in little memory" {
+  var frames: Frames = store.Table()
+  for sequence in 0..20_000 {
+    if sequence != 7 { frames.put(("tower", sequence), fake_frame()) }
+  }
+
+  found = tasks.isolated(limits: tasks.Limits { memory: 128 << 10 }, () => report(frames, "tower"))
+  expect found.gaps == [Span { first: 7, last: 7 }] and found.frame_count == 19_999
 }
