@@ -1,0 +1,63 @@
+#!/usr/bin/env python3
+"""Fills the built server's memory with frames, and checks that they can all still be read.
+
+It takes a minute or more. After `stet build`, run `slow/full_memory.py tmp/main`.
+"""
+import itertools
+import json
+from concurrent.futures import ThreadPoolExecutor
+
+from service import Service, frame
+
+UPLOADERS = 16
+
+
+def upload_until_full(service, numbers):
+    """Returns the numbers of the frames that were accepted."""
+    accepted = []
+    with service.connect() as connection:
+        for sequence in numbers:
+            if sequence % 500 == 499:
+                continue
+            status, body = connection.call("POST", "/api/projects/tower/frames", frame(sequence))
+            if status != 201:
+                assert (status, json.loads(body)["error"]) == (507, "memory"), (status, body)
+                return accepted
+            accepted.append(sequence)
+
+
+def check_every_read(service, stored):
+    (project,) = service.get_json("/api/projects")["projects"]
+    assert project["frame_count"] == len(stored)
+
+    gaps = [{"first": a + 1, "last": b - 1} for a, b in zip(stored, stored[1:]) if a + 1 < b]
+    assert service.get_json("/api/projects/tower/gaps")["gaps"] == gaps
+
+    listed, cursor = [], 0
+    while cursor is not None:
+        page = service.get_json(f"/api/projects/tower/deflicker?from={cursor}")
+        listed += [entry["sequence"] for entry in page["entries"]]
+        cursor = page["next"]
+    assert listed == stored
+
+    assert service.get(f"/api/projects/tower/frames/{stored[-1]}") == frame(stored[-1])
+    with service.connect() as connection:
+        connection.request("GET", "/api/projects/tower/events")
+        assert b"event: changed\n" in itertools.islice(connection.getresponse(), 10)
+
+
+def main():
+    with Service(STET_MEMORY="128M") as service:
+        service.create_project("tower")
+        shares = [itertools.count(first, UPLOADERS) for first in range(UPLOADERS)]
+        with ThreadPoolExecutor(UPLOADERS) as pool:
+            accepted = pool.map(lambda numbers: upload_until_full(service, numbers), shares)
+            stored = sorted(itertools.chain(*accepted))
+
+        check_every_read(service, stored)
+        service.restart()
+        check_every_read(service, stored)
+        print(f"All {len(stored)} frames can be read.")
+
+
+main()
