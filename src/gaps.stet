@@ -44,70 +44,50 @@ pub fn report(frames: Frames, project: Str) -> api.GapReport {
   claim result.frame_count + result.missing_count
     == if result.received is some(received) { received.last - received.first + 1 } else { 0 }
 
-  sequences = stored_sequences(frames, project)
-  gaps = gaps_between(sequences)
-  received = if sequences.is_empty() {
-    none
-  } else {
-    some(Span { first: sequences[0], last: sequences[sequences.size - 1] })
-  }
+  // This keeps nothing for each frame, so the gaps can be read even when frames have filled the
+  // server's memory.
+  walk = frames.all().under(project)
+  spec rows = walk.rows_left()
+  var gaps = List<Span>(), received: Span? = none, frame_count = 0
+  for row in walk {
+    // The frames that have been seen are those in `received`.
+    invariant every n: Int {
+      _rest.rows_left().has((project, n))
+        == (is_stored(frames, project, n) and if received is some(seen) { n > seen.last })
+    }
 
-  api.GapReport {
-    frame_count: sequences.size,
-    missing_count: gaps.sum(gap => gap.last - gap.first + 1),
-    received,
-    gaps,
-  }
-}
+    invariant if received is some(seen) {
+      is_stored(frames, project, seen.first)
+        and is_stored(frames, project, seen.last)
+        and (every n: Int {
+          if is_stored(frames, project, n) { seen.first <= n }
+        })
+        and every gap in gaps { gap.last < seen.last }
+    } else {
+      gaps.is_empty()
+    }
 
-spec fn is_rising(sequences: [Int]) -> Bool {
-  every j in 0..sequences.size {
-    every i in 0..j { sequences[i] < sequences[j] }
-  }
-}
-
-fn stored_sequences(frames: Frames, project: Str) -> List<Int> {
-  claim is_rising(result)
-  claim result.size == frames.count_in(:under(project))
-  claim every n: Int { result.has(n) == is_stored(frames, project, n) }
-
-  keys = frames.all().under(project).keys()
-  prove every key in keys { key.0 == project and is_stored(frames, project, key.1) }
-  keys.map(key => key.1)
-}
-
-fn gaps_between(sequences: [Int]) -> List<Span> {
-  proved require is_rising(sequences)
-  claim every n: Int {
-    is_listed(result, n)
-      == (sequences.size > 0
-        and sequences[0] <= n <= sequences[sequences.size - 1]
-        and not sequences.has(n))
-  }
-
-  claim are_ordered_and_merged(result)
-  claim if sequences.size > 0 {
-    sequences.size + number_count(result) == sequences[sequences.size - 1] - sequences[0] + 1
-  }
-
-  var gaps = List<Span>()
-  for at in 1..sequences.size {
-    // The gaps so far are the missing numbers up to the previous frame.
     invariant every n: Int {
       is_listed(gaps, n)
-        == (sequences.size > 0 and sequences[0] <= n <= sequences[at - 1] and not sequences.has(n))
+        == (received is some(seen)
+          and seen.first <= n <= seen.last
+          and not is_stored(frames, project, n))
     }
 
-    invariant every gap in gaps { gap.last < sequences[at - 1] }
+    invariant are_ordered_and_merged(gaps)
+    invariant frame_count + _rest.rows_left().size() == rows.size()
+    invariant frame_count + number_count(gaps)
+      == if received is some(seen) { seen.last - seen.first + 1 } else { 0 }
 
-    // The frames so far and their gaps add up to every number up to the previous frame.
-    invariant if sequences.size > 0 {
-      at + number_count(gaps) == sequences[at - 1] - sequences[0] + 1
+    sequence = row.key().1
+    if received is some(seen) and seen.last + 1 < sequence {
+      gaps.push(Span { first: seen.last + 1, last: sequence - 1 })
     }
 
-    (previous, next) = (sequences[at - 1], sequences[at])
-    if previous + 1 < next { gaps.push(Span { first: previous + 1, last: next - 1 }) }
+    received = Span { first: received?.first else sequence, last: sequence }
+    frame_count += 1
   }
 
-  gaps
+  missing_count = gaps.sum(gap => gap.last - gap.first + 1)
+  api.GapReport { frame_count, missing_count, received, gaps }
 }
