@@ -10,3 +10,18 @@ test "a mistyped download gets 404, and not the page" {
     expect reply.status() == 404 and reply.text_at("error") == "not_found"
   })
 }
+
+type Segment = projects | tower | frames | gaps | deflicker | other
+type Segments = List<Segment> where it.size <= 3
+
+test "an address under /api answers only if README.md lists it" (rest: Segments, has_slash: Bool) {
+  with_tower(() => {
+    listed = ["/api/projects", "/api/projects/tower/gaps", "/api/projects/tower/deflicker"]
+    for base in ["/api", "/api/projects", "/api/projects/tower"] {
+      path = base + rest.map(it => "/{it.name}").join("") + if has_slash { "/" } else { "" }
+      reply = anonymous().get(path)
+      expect reply.header("content-type") == "application/json"
+      expect reply.status() == if listed.has(path) { 200 } else { 404 }
+    }
+  })
+}
