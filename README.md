@@ -58,7 +58,7 @@ A frame's **window** is the frame and up to three on each side, stopping at a ga
 | `GET /api/projects/NAME/events` | Sends the server-sent event `changed` at once, and again when frames arrive |
 | `GET /healthz` | Says whether the service is up |
 
-A refusal is `{"error": CODE, "message": …}`. A frame may be 256 MiB, a project may have 1,000,000 frames and 16 TiB, and there may be 1,000 projects. A million frames take about 1 GB of memory, with several readers.
+A refusal is `{"error": CODE, "message": …}`, and a GET of any other address under /api gets 404 `not_found`. A frame may be 256 MiB, a project may have 1,000,000 frames and 16 TiB, and there may be 1,000 projects. A million frames take about 1 GB of memory, with several readers.
 
 ## What's proved, and what's tested
 

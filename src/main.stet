@@ -2,6 +2,7 @@
 // signs in, so anyone who can reach it can use every route. NOTES.md lists what must always hold.
 
 import cores
+import error
 import settings
 import system
 import server/auth
@@ -9,6 +10,7 @@ import server/built_page
 import server/config
 import server/http
 import server/saved_state
+import server/verbs { Verbs }
 import ./frames
 import ./projects
 import ./reports
@@ -19,7 +21,15 @@ fn add_routes(edit router: http.Router<()>, page: http.StaticSite) {
   frames.add_routes(edit router)
   reports.add_routes(edit router)
   router.health("/healthz", () => true)
+
+  // The page takes any address that's left over, and a program mustn't mistake it for an answer.
+  router.read("GET /api", no_such_route)
+  router.read("GET /api/*", no_such_route)
   router.public_site("GET /*", page)
+}
+
+fn no_such_route(_: http.Anyone) {
+  fail error.new(404, "There's no such route.", code: "not_found")
 }
 
 pub fn main() {
