@@ -181,3 +181,14 @@ test "a project that doesn't exist says so" {
     expect open_tab("/projects/nowhere").is_visible("There's no such project.")
   })
 }
+
+test "a project whose reply was lost is listed, so that its maker can check" {
+  with_server(() => {
+    tab = open_tab("/")
+    tab.set_network(:lost_reply(1))
+    tab.type("New project", "bridge")
+    tab.click("Add")
+    expect shows_soon(tab, "This may or may not have been saved. Please check.")
+    expect tab.texts(css(".projects a")) == ["bridge"]
+  })
+}
