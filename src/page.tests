@@ -1,7 +1,7 @@
 // These run the real page, in a simulated browser, against the real server.
 import test_tabs { BrowserTab, css, open_tab }
-import server/scenarios { becomes_true, kill, start, wait }
-import ./helpers { frame, send_frame, shoot, with_server, with_tower }
+import server/scenarios { anonymous, becomes_true, kill, start, wait }
+import ./helpers { create_project, frame, send_frame, shoot, with_server, with_tower }
 
 with scenarios, test_tabs
 
@@ -190,5 +190,35 @@ test "a project whose reply was lost is listed, so that its maker can check" {
     tab.click("Add")
     expect shows_soon(tab, "This may or may not have been saved. Please check.")
     expect tab.texts(css(".projects a")) == ["bridge"]
+  })
+}
+
+fn lose_next(tab: BrowserTab, method: Str) {
+  tab.set_network(each(:lost_request(1), :lost_reply(1)), only: "{method} /api/projects")
+}
+
+test "whichever request is lost, the first screen ends up with the projects that there are" {
+  with_server(() => {
+    tab = open_tab("/nowhere")
+    method = each("GET", "POST")
+    is_lost_on_arrival = each(true, false)
+    if is_lost_on_arrival { lose_next(tab, method) }
+    tab.click("All projects")
+    wait(5s)
+    expect tab.is_visible("There are no projects yet. Add one for each camera.")
+
+    // Someone else may get to the name first.
+    is_taken = each(false, true)
+    if is_taken { expect create_project("bridge").status() == 201 }
+    if not is_lost_on_arrival { lose_next(tab, method) }
+    tab.type("New project", "bridge")
+    tab.click("Add")
+    wait(5s)
+
+    exists = anonymous().get("/api/projects").int_at("projects.size") == 1
+    expect tab.count(css(".projects a")) == Int(exists) and tab.count(css(".problem")) == 0
+
+    // An Add that's known to have worked isn't offered again.
+    expect (tab.value("New project") == "") == (method == "GET" and not is_taken)
   })
 }
