@@ -14,7 +14,7 @@
 3. A frame whose exposure equals its median gets no correction.
 4. A second upload of a sequence number is refused, and my first frame is kept.
 5. Once I'm told that a frame is stored, it's there byte for byte, even after a crash. An upload that fails leaves no part of a frame.
-6. My open page catches up with every frame that arrives.
+6. My project's open page catches up with every frame that arrives.
 7. A refusal for lack of room leaves my frames, my gaps and my table as they were.
 
 ## Other rules
@@ -23,4 +23,5 @@
 - A repeat is refused even if its bytes are the same, and an upload's `idempotency-key` header is ignored. So an uploader that retries after a lost reply may get 409 for its own frame, and can download the frame to compare.
 - An upload that's malformed or cut off doesn't use up its number. One that arrived whole is still saved if its connection then breaks, so its frame may be missing for a moment and then appear.
 - A frame that's too large gets 413. A full project gets 507 `too_many_files` for its count of frames, or 403 `over_quota` for its bytes, but a repeat still gets 409. One project too many gets 409 `conflict`. A full disk gets 507 too.
-- The page reads again at most once a second, and rests while its tab is hidden. It shows the table newest first, 50 frames at a time and to three decimal places, and the last 100 gaps until it's asked for more. The API's numbers aren't rounded.
+- The list of projects is read when it opens or its tab comes back, and after each Add, even one that fails. A read that fails is tried again each second. Its counts don't follow frames as they arrive.
+- A project's page reads again at most once a second, and rests while its tab is hidden. It shows the table newest first, 50 frames at a time and to three decimal places, and the last 100 gaps until it's asked for more. The API's numbers aren't rounded.

@@ -1,19 +1,37 @@
 // The first screen, which lists the projects and adds one.
 import calls
 import json
+import tab
 import ../../share/api { Project, ProjectName }
 import ./backend { Backend }
 
 view ProjectsScreen() at "/" {
   var projects: List<Project>? = none
   var problem: Text? = none
+  var attempt_count = 0
 
-  fn load() {
-    @projects = (await Backend.projects()).projects
-    @problem = none
+  task refresh {
+    run while tab.visible
+    restart on @attempt_count
+
+    loop {
+      listed = await Backend.projects() catch error {
+        @problem = error.message
+        if error.kind is not :unreachable | :failed { return }
+        await sleep(1s)
+        continue
+      }
+
+      @projects = listed.projects
+      @problem = none
+      return
+    }
   }
 
   fn create(name: ProjectName) {
+    // The project may exist even if this fails, so the list is read again either way.
+    on_exit(() => @attempt_count += 1)
+
     await Backend.create_project(name) catch error {
       if error.reply is some(reply) and json.try_decode<api.Refusal>(reply) is some(refusal) {
         fail calls.invalid(refusal.message, field: "name")
@@ -21,12 +39,6 @@ view ProjectsScreen() at "/" {
 
       fail error
     }
-
-    await load()
-  }
-
-  task first_load {
-    await load() catch error { @problem = error.message }
   }
 
   <title>"Time-lapse projects"</title>
