@@ -70,9 +70,9 @@ These are proved for any stored frames, taking the store's library on trust:
 - Each entry of the table has its own frame's capture time, exposure, window, median and correction. The exposure, the median and the correction are within a billionth of a stop of the exact values, and the correction is 0 just when the exposure equals the median.
 - A page of the table has just the stored frames from `from` up to `next`, once each and in the order that was asked for. It has no more than `limit`, only the last page is short, and `next` is a stored frame.
 - A header is accepted just when it follows the format, its sequence number and capture time are those in its bytes, and reading it never panics. Decoding the 16-bit float, and telling whether it's finite, is only tested, though for all 65,536 of them.
-- An upload saves only the header that it read, under the project in its address, and sends its receipt only after the change that stores its file has succeeded. That this change also adds the frame is only tested.
+- An upload saves only the header that it read, under the project in its address, writes its receipt only once it has added that frame with its file, and replies only after the store has saved the file.
 - The step that saves a frame refuses it just when its number is already stored, and then changes nothing. No route replaces or removes a stored frame's record, which is also checked on every change.
-- The store is opened with room for 1,000,000 frames and 16 TiB in each project.
+- The store is opened with limits of 1,000,000 frames and 16 TiB for each project, and none on all projects' bytes together.
 
 The proofs stop at the functions that build the gaps, a page and the list of projects. Reading a request's address and query, passing them to those functions and writing the JSON are only tested, partly by comparing the server with a plain list of frames over generated uploads (src/model.tests).
 

@@ -31,6 +31,11 @@ fn upload(_: Anyone<NoLimit>, edit out: http.Stream, project: Str, request: Requ
   // An uploader is told that its frame is stored only after the change that saves it has succeeded.
   claim before http.Stream.send(_, _) { attachments.create returned _ }
 
+  // A receipt is only written for a header and a file that have been added as a frame.
+  claim before receipt_for(described, described_file) {
+    add_frame(_, project, described, described_file) returned _
+  }
+
   projects.check_exists(database.state(), project)
   start = read_start(edit out, request)
   header = frame_format.parse_header(start) catch e {

@@ -36,7 +36,9 @@ pub fn main() {
   // A project gets the room that README.md promises. The tests of a full one call `serve` with
   // less.
   claim before saved_state.Database<State>.open(_, options) {
-    options.files.max_files_per_owner == 1_000_000 and options.files.max_bytes_per_owner == 16 << 40
+    options.files.max_files_per_owner == 1_000_000
+      and options.files.max_bytes_per_owner == 16 << 40
+      and options.files.max_bytes_total == system.no_limit
   }
 
   serve(store_options)
