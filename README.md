@@ -58,7 +58,7 @@ A frame's **window** is the frame and up to three on each side, stopping at a ga
 | `GET /api/projects/NAME/events` | Sends the server-sent event `changed` at once, and again when frames arrive |
 | `GET /healthz` | Says whether the service is up |
 
-A refusal is `{"error": CODE, "message": …}`, and a GET of any other address under /api gets 404 `not_found`. A frame may be 256 MiB, a project may have 1,000,000 frames and 16 TiB, and there may be 1,000 projects. A million frames take about 1 GB of memory, with several readers.
+A refusal is `{"error": CODE, "message": …}`, and a GET of any other address under /api gets 404 `not_found`. A frame may be 256 MiB, a project may have 1,000,000 frames and 16 TiB, and there may be 1,000 projects. Memory may run out first, since all projects share it: a million frames need about 1 GB.
 
 ## What's proved, and what's tested
 
@@ -81,5 +81,6 @@ The limits on frames, bytes and projects are checked on every change as the serv
 These are only tested too:
 - That converting to stops rounds nothing at all.
 - That a frame's bytes come back unchanged, that an acknowledged frame survives racing uploads, crashes, power failures and disk faults, and that a failed upload leaves no frame, in simulation. Its file is removed too, at the latest when the server starts after saving something else, except after some power failures (NOTES.md).
+- That everything can still be read once frames have filled the server's memory (slow/full_memory.py, which is run by hand).
 - The events and the page, in a simulated browser.
 - The built program, against Python's own floats and median, with the largest frame, one that's a byte larger, and a kill (test/shoot.py).
