@@ -41,6 +41,10 @@ Numbers are big-endian.
 | 16 | 2 | Exposure in stops, as a finite IEEE 754 16-bit float. More is brighter |
 | 18 | 1 or more | Pixels, in any encoding |
 
+**A camera that starts counting again needs a new project.** Its frames that repeat stored numbers are refused, but any that fall in an old gap are accepted. That closes the gap for good with pictures from another day, and medians then run across it.
+
+**A frame that's cut short before it's sent is stored as it came,** as from a full card, or as the first piece of an upload that's split by `content-range`. The header has no length, so the part looks whole, and the whole frame then gets 409.
+
 ## The deflicker table
 
 A frame's **window** is the frame and up to three on each side, stopping at a gap. Its **median** is the middle exposure in the window, or the mean of the two middle ones. Its **correction** is the median minus its own exposure: brighten the frame by that many stops.
