@@ -36,3 +36,16 @@ pub fn shoot(first: Int, exposures: [F64]) {
     expect send_frame("tower", frame(first + i, stops)).status() == 201
   }
 }
+
+pub fn put_cut(project: Str, cut: Str) -> Reply {
+  anonymous().put("/api/projects/{project}/cut", cut)
+}
+
+pub fn save_cut(cut: Str) { expect put_cut("tower", cut).status() == 200 }
+
+// Working hours, an hour east of Greenwich, with any more fields that are given.
+pub fn working_cut(more: Str = "") -> Text {
+  hours = `{"utc_offset": 60, "weekdays": ["mon", "tue", "wed", "thu", "fri"], `
+    + `"start": "08:00", "end": "17:00"`
+  if more.is_empty() { hours + "}" } else { "{hours}, {more}}" }
+}

@@ -11,6 +11,7 @@ import server/config
 import server/http
 import server/saved_state
 import server/verbs { Verbs }
+import ./cuts
 import ./frames
 import ./projects
 import ./reports
@@ -20,6 +21,7 @@ fn add_routes(edit router: http.Router<()>, page: http.StaticSite) {
   projects.add_routes(edit router)
   frames.add_routes(edit router)
   reports.add_routes(edit router)
+  cuts.add_routes(edit router)
   router.health("/healthz", () => true)
 
   // The page takes any address that's left over, and a program mustn't mistake it for an answer.

@@ -3,6 +3,7 @@ import server/http { Anyone, Request }
 import server/updates
 import server/verbs { Verbs }
 import ../share/api
+import ./cuts
 import ./deflicker
 import ./exposure { to_stops }
 import ./frame_format { Sequence }
@@ -134,14 +135,12 @@ fn entry(frames: Frames, project: Str, sequence: Sequence) -> api.Entry {
   }
 }
 
-// Sends a `changed` event at once, and another whenever frames have arrived. Frames are only ever
-// added, so their count rises with every change to the gaps or the table.
+// Sends a `changed` event at once, and another whenever frames have arrived or the cut has changed.
+// Frames are only ever added, so their count rises with every change to the gaps or the table.
 fn watch(_: Anyone, edit out: http.Stream, project: Str, request: Request) {
   projects.check_exists(database.state(), project)
-  updates.notify_on_change(
-    request,
-    "",
-    edit out,
-    () => some(database.state().frames.count_under(project)),
-  )
+  updates.notify_on_change(request, "", edit out, () => {
+    state = database.state()
+    some(state.frames.count_under(project) + cuts.revision_of(state, project))
+  })
 }

@@ -2,6 +2,7 @@
 import server/attachments
 import server/saved_state { Tx }
 import server/store
+import ../share/cut { Cut }
 import ./exposure { Exposure }
 
 const max_projects = 1_000
@@ -20,9 +21,14 @@ pub spec fn is_stored(frames: Frames, project: Str, sequence: Int) -> Bool {
   frames.row((project, sequence)) is not none
 }
 
+// `revision` counts the saves that have changed the project's cut.
+pub data StoredCut { cut: Cut, revision: Int }
+
 pub type State {
   pub projects: store.Table<Text, StoredProject> = store.Table(),  // by name
   pub frames: Frames = store.Table(),
+  // by project, unless it has never changed
+  pub cuts: store.Table<Text, StoredCut> = store.Table(),
 }
 
 pub State is store.Tables
@@ -42,7 +48,7 @@ pub State is saved_state.Stored {
 
   fn rules(before: State, after: State, edit tx: Tx) {
     // A new table won't compile until it's listed here.
-    State { projects, frames } = after
+    State { projects, frames, cuts: _ } = after
 
     frames_are_fixed = frames.all_old_rows(before.frames, _ => false)
     kept_frames = tx.keeps_rule("a stored frame is never replaced or removed", frames_are_fixed)
