@@ -40,5 +40,20 @@ pub data Entry is Json {
 pub data TablePage { entries: List<Entry>, next: Int? }
 pub TablePage is Json { writes_null = true }
 
+// One frame's row of the render list. `median` is over the listed frames in `window`.
+pub data RenderEntry is Json {
+  position: Int,
+  sequence: Int,
+  captured_at: Moment,
+  exposure: F64,
+  window: Span,
+  median: F64,
+  correction: F64,
+}
+
+// `count` is of the whole list. `next` is a position, and is null on the last page.
+pub data RenderPage { count: Int, entries: List<RenderEntry>, next: Int? }
+pub RenderPage is Json { writes_null = true }
+
 // The body of any refusal. `error` is a code for programs.
 pub data Refusal is Json { error: Text, message: Text }

@@ -89,7 +89,7 @@ fn exposures_in(frames: Frames, project: Str, window: Span) -> List<Exposure> {
   exposures
 }
 
-fn median_of(exposures: [Exposure]) -> Int {
+pub fn median_of(exposures: [Exposure]) -> Int {
   require not exposures.is_empty()
   claim is_median(result, exposures)
 

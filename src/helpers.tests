@@ -2,6 +2,7 @@
 // clock.
 import half { F16 }
 import json
+import time
 import server/scenarios { Reply, anonymous }
 import ./frame_format
 import ./main
@@ -48,4 +49,27 @@ pub fn working_cut(more: Str = "") -> Text {
   hours = `{"utc_offset": 60, "weekdays": ["mon", "tue", "wed", "thu", "fri"], `
     + `"start": "08:00", "end": "17:00"`
   if more.is_empty() { hours + "}" } else { "{hours}, {more}}" }
+}
+
+// Uploads a frame to "tower". `captured` is in UTC, such as "2027-03-05T07:20:00".
+pub fn shoot_at(sequence: Int, captured: Str, stops: F64 = 0.0) {
+  moment = time.parse("{captured}Z") else panic("it isn't a time")
+  bytes = frame_format.encode(u32(sequence), u64(moment.ms()), F16.from_f64(stops).bits(), "pixels")
+  expect send_frame("tower", bytes).status() == 201
+}
+
+// Runs the scene on a "tower" that was shot from a Friday to a Monday, and is missing frame 8.
+pub fn with_long_weekend(scene: fn()) {
+  with_tower(() => {
+    shoot_at(1, "2027-03-05T06:59:59.999", 2.0)
+    shoot_at(2, "2027-03-05T07:00:00", 8.0)
+    shoot_at(3, "2027-03-05T07:20:00", 9.0)
+    shoot_at(4, "2027-03-05T15:59:59.999", 7.0)
+    shoot_at(5, "2027-03-05T16:00:00", 3.0)
+    shoot_at(6, "2027-03-06T12:00:00", 12.0)
+    shoot_at(7, "2027-03-08T07:00:00", 10.0)
+    shoot_at(9, "2027-03-08T07:40:00", 4.0)
+    shoot_at(10, "2027-03-08T08:00:00", 5.0)
+    scene()
+  })
 }

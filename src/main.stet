@@ -14,6 +14,7 @@ import server/verbs { Verbs }
 import ./cuts
 import ./frames
 import ./projects
+import ./render
 import ./reports
 import ./state { database, State, store_options }
 
@@ -22,6 +23,7 @@ fn add_routes(edit router: http.Router<()>, page: http.StaticSite) {
   frames.add_routes(edit router)
   reports.add_routes(edit router)
   cuts.add_routes(edit router)
+  render.add_routes(edit router)
   router.health("/healthz", () => true)
 
   // The page takes any address that's left over, and a program mustn't mistake it for an answer.

@@ -11,12 +11,13 @@ test "a mistyped download gets 404, and not the page" {
   })
 }
 
-type Segment = projects | tower | frames | gaps | deflicker | cut | other
+type Segment = projects | tower | frames | gaps | deflicker | cut | render | other
 type Segments = List<Segment> where it.size <= 3
 
 test "an address under /api answers only if README.md lists it" (rest: Segments, has_slash: Bool) {
   with_tower(() => {
-    listed = ["", "/tower/gaps", "/tower/deflicker", "/tower/cut"].map(it => "/api/projects{it}")
+    reads = ["gaps", "deflicker", "cut", "render"]
+    listed = reads.map(it => "/api/projects/tower/{it}") + ["/api/projects"]
     for base in ["/api", "/api/projects", "/api/projects/tower"] {
       path = base + rest.map(it => "/{it.name}").join("") + if has_slash { "/" } else { "" }
       reply = anonymous().get(path)

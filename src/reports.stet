@@ -27,7 +27,7 @@ fn list_gaps(_: Anyone, request: Request, project: Str) -> api.GapReport {
 const max_page_size = 10_000
 
 type Order = ascending | descending
-type PageSize = Int where 1 <= it <= max_page_size
+pub type PageSize = Int where 1 <= it <= max_page_size
 data Wanted is http.Query { from: Sequence?, order: Order = :ascending, limit: PageSize = 1_000 }
 
 fn show_table(_: Anyone, request: Request, project: Str, wanted: Wanted) -> api.TablePage {

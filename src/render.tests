@@ -1,0 +1,142 @@
+import json
+import server/scenarios { Reply, anonymous, kill, start }
+import ./helpers { save_cut, shoot, shoot_at, with_long_weekend, with_tower, working_cut }
+
+with scenarios
+
+fn get(path: Str) -> Reply { anonymous().get("/api/projects/{path}") }
+
+fn read_page(query: Str = "") -> api.RenderPage {
+  json.decode<api.RenderPage>(get("tower/render?{query}").body)
+}
+
+fn sequences(query: Str = "") -> List<Int> { read_page(query).entries.map(it => it.sequence) }
+fn medians() -> List<F64> { read_page().entries.map(it => it.median) }
+fn corrections() -> List<F64> { read_page().entries.map(it => it.correction) }
+
+fn windows() -> List<(Int, Int)> {
+  read_page().entries.map(it => (it.window.first, it.window.last))
+}
+
+test "the working cut lists the working hours, and leaves the gaps and the table alone" {
+  with_long_weekend(() => {
+    (gaps, deflicker_table) = (get("tower/gaps").body, get("tower/deflicker").body)
+    expect corrections() == [5.5, -1.0, -1.5, 1.0, 5.5, -3.0, -1.5, 0.5, -0.5]
+
+    save_cut(working_cut())
+    for _ in 0..2 {
+      expect sequences() == [2, 3, 4, 7, 9, 10]
+      expect read_page().entries.map(it => it.position) == [1, 2, 3, 4, 5, 6]
+      expect windows() == [(2, 7), (2, 7), (2, 7), (2, 7), (9, 10), (9, 10)]
+      expect medians() == [8.5, 8.5, 8.5, 8.5, 4.5, 4.5]
+      expect corrections() == [0.5, -0.5, 1.5, -1.5, 0.5, -0.5]
+
+      expect sequences("from=4&limit=2") == [7, 9]
+      expect read_page("from=4&limit=2") is api.RenderPage { count: 6, next: some(6), .. }
+      expect get("tower/render?from=7").body == `{"count":6,"entries":[],"next":null}`
+      expect get("tower/render?from=6&limit=1").body
+        == `{"count":6,"entries":[{"position":6,"sequence":10,`
+          + `"captured_at":"2027-03-08T08:00:00.000Z","exposure":5,`
+          + `"window":{"first":9,"last":10},"median":4.5,"correction":-0.5}],"next":null}`
+      expect get("tower/gaps").body == gaps and get("tower/deflicker").body == deflicker_table
+
+      kill()
+      start([])
+    }
+  })
+}
+
+test "each slot lists its first passing frame" {
+  with_long_weekend(() => {
+    save_cut(working_cut(`"every": 60`))
+    expect sequences() == [2, 4, 7, 10] and corrections() == [0.0, 1.0, -2.0, 0.0]
+
+    save_cut(working_cut(`"every": 60, "skip": [{"first": 2, "last": 2}]`))
+    expect sequences() == [3, 4, 7, 10]
+  })
+}
+
+test "a missing number is a gap even if it's skipped, and a skipped frame isn't one" {
+  with_long_weekend(() => {
+    save_cut(working_cut(`"reach": 1, "skip": [{"first": 7, "last": 8}]`))
+    expect sequences() == [2, 3, 4, 9, 10] and corrections() == [0.5, -1.0, 1.0, 0.5, -0.5]
+
+    shoot_at(8, "2027-03-08T07:20:00", 6.0)
+    expect sequences() == [2, 3, 4, 9, 10]
+    expect windows()[2..4] == [(3, 9), (4, 10)] and corrections()[2..4] == [0.0, 1.0]
+  })
+}
+
+test "hours may run through midnight, and dates and weekdays are local" {
+  with_long_weekend(() => {
+    save_cut(`{"start": "16:00", "end": "07:00"}`)
+    expect sequences() == [1, 5] and medians() == [2.5, 2.5]
+
+    save_cut(`{"utc_offset": -480, "first_day": "2027-03-07", "last_day": "2027-03-07"}`)
+    expect windows() == [(7, 7), (9, 9)] and corrections() == [0.0, 0.0]
+
+    save_cut(`{"weekdays": ["sun"]}`)
+    expect get("tower/render").body == `{"count":0,"entries":[],"next":null}`
+  })
+}
+
+test "after a clock is reset, a slot may be used again, and a local date may be before 1970" {
+  with_tower(() => {
+    shoot_at(1, "2027-03-05T12:00:00")
+    shoot_at(2, "1970-01-01T00:00:00")
+    shoot_at(3, "2027-03-05T12:10:00")
+    save_cut(`{"utc_offset": -60, "every": 60}`)
+    expect sequences() == [1, 2, 3]
+
+    save_cut(`{"utc_offset": -60, "weekdays": ["wed"]}`)
+    expect sequences() == [2]
+  })
+}
+
+test "a local date may be after the year 9999, at the highest sequence number" {
+  with_tower(() => {
+    shoot_at(0, "9999-12-31T09:59:59.999")
+    shoot_at(0xffff_ffff, "9999-12-31T10:00:00")
+    save_cut(`{"utc_offset": 840, "last_day": "9999-12-31"}`)
+    expect sequences() == [0]
+
+    save_cut(`{"utc_offset": 840, "weekdays": ["sat"]}`)
+    expect sequences() == [0xffff_ffff]
+  })
+}
+
+test "slots begin again at each local midnight, even if they don't divide the day" {
+  with_tower(() => {
+    for sequence, captured in ["05T22:19", "05T22:20", "05T22:59", "05T23:00", "05T23:49"] {
+      shoot_at(sequence, "2027-03-{captured}:00")
+    }
+
+    save_cut(`{"utc_offset": 60, "every": 50}`)
+    expect sequences() == [0, 1, 3]
+  })
+}
+
+test "a wide enough reach evens out a passing cloud" {
+  with_tower(() => {
+    shoot(0, List.filled_by(30, i => if 12 <= i <= 16 { 8.0 } else { 10.0 }))
+    save_cut(`{"reach": 4}`)
+    expect corrections() == List.filled(30, 0.0)
+
+    save_cut(`{"reach": 5}`)
+    expect corrections() == List.filled_by(30, i => if 12 <= i <= 16 { 2.0 } else { 0.0 })
+  })
+}
+
+test "a page has 1,000 entries by default, and a bad one or an unknown project is refused" {
+  with_tower(() => {
+    shoot(0, List.filled(1_001, 0.0))
+    expect read_page().entries.size == 1_000 and read_page().next == 1_001
+    expect sequences("limit=10000").size == 1_001
+    expect sequences("from={Int.max_value()}").is_empty()
+    for query in ["limit=0", "limit=10001", "from=0", "from=-1"] {
+      expect get("tower/render?{query}").status() == 400
+    }
+
+    expect get("bridge/render").status() == 404
+  })
+}
