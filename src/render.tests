@@ -1,4 +1,5 @@
 import json
+import net
 import server/scenarios { Reply, anonymous, kill, start }
 import ./helpers { save_cut, shoot, shoot_at, with_long_weekend, with_tower, working_cut }
 
@@ -46,6 +47,8 @@ test "the working cut lists the working hours, and leaves the gaps and the table
   })
 }
 
+const heading = "position,sequence,captured_at,exposure,median,correction\n"
+
 test "each slot lists its first passing frame" {
   with_long_weekend(() => {
     save_cut(working_cut(`"every": 60`))
@@ -53,6 +56,12 @@ test "each slot lists its first passing frame" {
 
     save_cut(working_cut(`"every": 60, "skip": [{"first": 2, "last": 2}]`))
     expect sequences() == [3, 4, 7, 10]
+    expect get("tower/render.csv").body
+      == heading
+        + "1,3,2027-03-05T07:20:00.000Z,9,9,0\n"
+        + "2,4,2027-03-05T15:59:59.999Z,7,9,2\n"
+        + "3,7,2027-03-08T07:00:00.000Z,10,9,-1\n"
+        + "4,10,2027-03-08T08:00:00.000Z,5,5,0\n"
   })
 }
 
@@ -77,6 +86,7 @@ test "hours may run through midnight, and dates and weekdays are local" {
 
     save_cut(`{"weekdays": ["sun"]}`)
     expect get("tower/render").body == `{"count":0,"entries":[],"next":null}`
+    expect get("tower/render.csv").body == heading
   })
 }
 
@@ -138,5 +148,39 @@ test "a page has 1,000 entries by default, and a bad one or an unknown project i
     }
 
     expect get("bridge/render").status() == 404
+  })
+}
+
+test "the CSV is a download, with nothing rounded" {
+  with_tower(() => {
+    tiniest = 1.0 / 16_777_216.0
+    shoot(0, [-0.0, tiniest])
+    shoot(3, [65_504.0, 65_504.0, -65_504.0])
+    reply = get("tower/render.csv")
+    expect reply.header("content-type") == "text/csv; charset=utf-8"
+    expect reply.header("content-disposition")
+      .starts_with(`attachment; filename="tower-render.csv"`)
+    expect reply.body.lines()[1..].map(line => line.cut_last(',').1?.to_float())
+      == [tiniest / 2.0, -tiniest / 2.0, 0.0, 0.0, 131_008.0].map(it => some(it))
+    expect get("bridge/render.csv").status() == 404
+  })
+}
+
+test "the CSV is the list at one moment, though a frame and a cut arrive as it's being read" {
+  set_time_limit(120s)
+  with_tower(() => {
+    shoot(0, List.filled_by(3_000, i => F64(i % 7) / 16_777_216.0))
+    shoot(3_001, [1.0])
+    before = get("tower/render.csv").body
+    expect before.lines().size == 3_002
+
+    // HTTP/1.0 has no chunks. The server soon has to wait, since this reads just the first bytes.
+    connection = net.connect("127.0.0.1", scenarios.port)
+    connection.add("GET /api/projects/tower/render.csv HTTP/1.0\r\nhost: 127.0.0.1\r\n\r\n")
+    var received = connection.next() else panic("the download didn't begin")
+    shoot(3_000, [9.0])
+    save_cut(`{"reach": 0}`)
+    while connection.next() is some(bytes) { received.extend(bytes) }
+    expect received.cut_bytes("\r\n\r\n").1 == before.bytes
   })
 }

@@ -18,12 +18,42 @@ pub fn page(
 ) -> api.RenderPage {
   // The entries' windows need up to `reach` more frames on each side.
   lead = min(cut.reach, from - 1)
-  stretch = listing.stretch(frames, project, cut, from - lead, lead + limit + cut.reach)
+  size = lead + limit + cut.reach
+  stretch = listing.stretch(frames, project, cut, none, from - lead, size, :at_the_end)
   api.RenderPage {
     count: stretch.count,
     entries: entries(stretch.listed, cut.reach, lead, limit),
     next: if stretch.count - from >= limit { from + limit } else { none },
   }
+}
+
+// Where a batch begins. `resume_after` is the last listed frame that it doesn't need.
+pub data Bookmark { from: Position = 1, resume_after: Listed? = none }
+
+// `next` is none after the last batch.
+pub data Batch { entries: List<RenderEntry>, next: Bookmark? }
+
+const batch_size = 1_000
+
+// Like a page, but it walks only the frames that it needs, so it suits reading the whole list. Its
+// bookmark is only good for the same frames and cut.
+pub fn batch(frames: Frames, project: Str, cut: Cut, start: Bookmark) -> Batch {
+  lead = min(cut.reach, start.from - 1)
+  size = lead + batch_size + cut.reach
+  listed = listing.stretch(
+    frames,
+    project,
+    cut,
+    start.resume_after,
+    start.from - lead,
+    size,
+    :when_full,
+  ).listed
+  found = entries(listed, cut.reach, lead, batch_size)
+  if found.size < batch_size { return Batch { entries: found, next: none } }
+
+  resume_after = listed[lead + batch_size - cut.reach - 1]
+  Batch { entries: found, next: Bookmark { from: start.from + batch_size, resume_after } }
 }
 
 // Gives up to `limit` entries, for the frames that follow the first `lead`.

@@ -1,0 +1,29 @@
+import server/store
+import ./state { fake_frame, StoredFrame }
+
+// Frames that are 20 seconds apart, with a gap after every 700.
+fn long_shoot(count: Int) -> Frames {
+  var frames: Frames = store.Table()
+  for i in 0..count {
+    frame = StoredFrame { ..fake_frame(i * i % 101 * 2), captured_at: Moment.from_ms(i * 20_000) }
+    frames.put(("tower", i + i / 700), frame)
+  }
+
+  frames
+}
+
+test "the batches make up the whole list, wherever they cut its windows and its slots" {
+  (count, minutes) = each((999, 0), (1_000, 0), (1_001, 0), (2_050, 0), (6_500, 1))
+  frames = long_shoot(count)
+  cut = Cut { every: minutes, reach: each(0, 3, 100) }
+
+  var found = List<RenderEntry>(), start = Bookmark {}
+  loop {
+    part = batch(frames, "tower", cut, start)
+    found.extend(part.entries)
+    start = part.next else break
+  }
+
+  expect found.size == count.ceil_div(max(3 * minutes, 1))
+  expect found == page(frames, "tower", cut, 1, 10_000).entries
+}
