@@ -1,11 +1,17 @@
-// Runs generated uploads and power failures against the real server, and after each one compares
-// all that it shows with a plain list of the frames that it should have. The answers here are
-// worked out from SPEC.md and README.md alone, in stops, and with none of the server's code.
+// Runs generated uploads, cuts and power failures against the real server, and after each one
+// compares all that it shows with a plain list of the frames that it should have. The answers here
+// are worked out from SPEC.md and README.md alone, in stops, and with none of the server's code.
 import json
+import time { Date }
 import server/scenarios { anonymous, power_loss, start }
+import server/store
 import ../share/api { Span }
+import ../share/cut { ClockTime, Cut, Every, MinuteOfDay, SkipRange, UtcOffset, Weekday }
+import ./exposure
 import ./frame_format
-import ./helpers { create_project, send_frame, with_server }
+import ./helpers { create_project, put_cut, send_frame, with_server }
+import ./render_list
+import ./state { fake_frame, Frames, StoredFrame }
 
 with scenarios
 
@@ -25,13 +31,54 @@ table Light | stops: F64 | bits: u16 {
 // With so few numbers, uploads often repeat one, join two runs or fill a whole window. A capture
 // time has nothing to do with its frame's number, as after a camera's clock is reset.
 type Number = Int where 0 <= it <= 11
-data Shot { site: Site, sequence: Number, capture_ms: u8, light: Light }
+data Shot { site: Site, sequence: Number, capture_step: u8, light: Light }
 
-type Step = upload(Shot) | upload_without_pixels(Shot) | lose_power
+// Any cut whose dates and ranges are near the shots' own.
+type Day = Int where -1 <= it <= 4
+type ShortReach = Int where 0 <= it <= 6
+
+data DrawnCut {
+  utc_offset: UtcOffset,
+  first_day: Day?,
+  more_days: u8?,
+  days_off: List<Weekday>,
+  hours: (MinuteOfDay, MinuteOfDay)?,
+  skip: (Number, Number, Number, Number)?,
+  every: Every?,
+  reach: ShortReach,
+}
+
+type Step = upload(Shot) | upload_without_pixels(Shot) | save_cut(Site, DrawnCut) | lose_power
 type Steps = List<Step> where it.size <= 24
 
+// The shots are spread over the first days of 1970, and half of them are just before a minute ends.
+fn Shot.captured_at(self) -> Moment {
+  Moment.from_ms(Int(@capture_step) * 20 * 60_000 - Int(@capture_step % 2))
+}
+
 fn Shot.bytes(self, pixels: Str = "pixels") -> List<u8> {
-  frame_format.encode(u32(@sequence), @capture_ms, @light.bits, pixels)
+  frame_format.encode(u32(@sequence), u64(@captured_at().ms()), @light.bits, pixels)
+}
+
+fn DrawnCut.cut(self) -> Cut {
+  (start, end) = @hours else (0, 0)
+  var weekdays = Weekday.all.filter(day => not @days_off.first_items(2).has(day))
+  var skip = List<SkipRange>()
+  if @skip is some((a, b, c, d)) {
+    skip = [SkipRange { first: a, last: a + b / 3 }, SkipRange { first: c, last: c + d / 3 }]
+  }
+
+  Cut {
+    utc_offset: @utc_offset,
+    first_day: @first_day.map(day => Date.from_day_number(day)),
+    last_day: @more_days.map(more => Date.from_day_number((@first_day else 0) + Int(more % 4))),
+    weekdays,
+    start: ClockTime { minute: start },
+    end: ClockTime { minute: end },
+    skip,
+    every: @every else 0,
+    reach: @reach,
+  }
 }
 
 // Cuts one project's frames into unbroken runs, in order.
@@ -61,20 +108,78 @@ fn plain_report(shots: [Shot]) -> api.GapReport {
   api.GapReport { frame_count: shots.size, missing_count, received, gaps }
 }
 
+fn plain_median(shots: [Shot]) -> F64 {
+  stops = shots.map(it => it.light.stops).sorted_by(it => it)
+  (stops[(stops.size - 1) / 2] + stops[stops.size / 2]) / 2.0
+}
+
 fn plain_table(shots: [Shot]) -> List<api.Entry> {
   var entries = List<api.Entry>()
   for run in runs_of(shots) {
     for at, shot in run {
       near = run[max(at - 3, 0)..min(at + 4, run.size)]
-      stops = near.map(it => it.light.stops).sorted_by(it => it)
-      median = (stops[(stops.size - 1) / 2] + stops[stops.size / 2]) / 2.0
+      median = plain_median(near)
       entries.push(api.Entry {
         sequence: shot.sequence,
-        captured_at: Moment.from_ms(shot.capture_ms),
+        captured_at: shot.captured_at(),
         exposure: shot.light.stops,
         window: span_of(near),
         median,
         correction: median - shot.light.stops,
+      })
+    }
+  }
+
+  entries
+}
+
+// The local date, and the minute of that day.
+fn local_time(shot: Shot, cut: Cut) -> (Date, Int) {
+  local = shot.captured_at() + 1m * cut.utc_offset
+  clock = time.time_of_day(local)
+  (time.date(local), clock.hour * 60 + clock.minute)
+}
+
+fn passes(shot: Shot, cut: Cut) -> Bool {
+  (date, minute) = local_time(shot, cut)
+
+  // Turn a clock's hand from the start until it reaches the end.
+  var hand: Int = cut.start.minute
+  while hand != minute {
+    hand = (hand + 1) % 1_440
+    if hand == cut.end.minute { return false }
+  }
+
+  (cut.first_day else date) <= date <= (cut.last_day else date)
+    and cut.weekdays.has(Weekday.all[date.weekday() - 1])
+    and not cut.skip.any(range => range.first <= shot.sequence <= range.last)
+}
+
+fn shares_slot(a: Shot, b: Shot, cut: Cut) -> Bool {
+  ((a_date, a_minute), (b_date, b_minute)) = (local_time(a, cut), local_time(b, cut))
+  cut.every > 0 and a_date == b_date and a_minute / cut.every == b_minute / cut.every
+}
+
+fn plain_list(shots: [Shot], cut: Cut) -> List<api.RenderEntry> {
+  passing = shots.sorted_by(it => it.sequence).filter(shot => passes(shot, cut))
+  var listed = List<Shot>()
+  for i, shot in passing {
+    if i == 0 or not shares_slot(passing[i - 1], shot, cut) { listed.push(shot) }
+  }
+
+  var entries = List<api.RenderEntry>()
+  for whole_run in runs_of(shots) {
+    run = whole_run.filter(shot => listed.has(shot))
+    for at, shot in run {
+      near = run[max(at - cut.reach, 0)..min(at + cut.reach + 1, run.size)]
+      entries.push(api.RenderEntry {
+        position: entries.size + 1,
+        sequence: shot.sequence,
+        captured_at: shot.captured_at(),
+        exposure: shot.light.stops,
+        window: span_of(near),
+        median: plain_median(near),
+        correction: plain_median(near) - shot.light.stops,
       })
     }
   }
@@ -89,7 +194,7 @@ fn get(site: Site, path: Str) -> scenarios.Reply {
 fn play(steps: [Step]) {
   with_server(() => {
     for site in Site.all { expect create_project(site.project).status() == 201 }
-    var kept = List<Shot>()
+    var kept = List<Shot>(), cuts = Map<Site, Cut>()
     for step in steps {
       match step {
         :upload(shot) => {
@@ -101,6 +206,10 @@ fn play(steps: [Step]) {
         :upload_without_pixels(shot) => {
           expect send_frame(shot.site.project, shot.bytes("")).status() == 400
         }
+        :save_cut(site, drawn) => {
+          expect put_cut(site.project, json.encode(drawn.cut())).status() == 200
+          cuts[site] = drawn.cut()
+        }
         :lose_power => {
           power_loss()
           start([])
@@ -111,6 +220,12 @@ fn play(steps: [Step]) {
         shots = kept.filter(shot => shot.site == site)
         expect json.decode<api.GapReport>(get(site, "gaps").body) == plain_report(shots)
         expect json.decode<api.TablePage>(get(site, "deflicker").body).entries == plain_table(shots)
+
+        cut = cuts.get(site) else Cut {}
+        entries = plain_list(shots, cut)
+        expect json.decode<Cut>(get(site, "cut").body) == cut
+        expect json.decode<api.RenderPage>(get(site, "render").body)
+          == api.RenderPage { count: entries.size, entries, next: none }
       }
     }
 
@@ -126,7 +241,32 @@ test "it also agrees as a long run fills in out of order, with capture times tha
   play([11, 0, 5, 6, 2, 9, 4, 1, 10, 7, 3, 8].map(sequence => Step.upload(Shot {
     site: :first,
     sequence,
-    capture_ms: u8(200 - sequence / 2),
+    capture_step: u8(200 - sequence / 2),
     light: Light.all[sequence * 3 % 4],
   })))
+}
+
+// The server's shoots above are short, so this tries full ones without it. Each capture time is
+// usually a little after the last, so that frames often share a slot.
+test "every page of a cut agrees with the plain list" (drawn: DrawnCut, luck: [(u8, Light); 12]) {
+  var frames: Frames = store.Table(), shots = List<Shot>(), capture_step: u8 = 0
+  for sequence, (roll, light) in luck {
+    capture_step = if roll % 5 == 4 { roll } else { capture_step +% roll % 4 }
+    if roll % 11 == 10 { continue }
+
+    shot = Shot { site: :first, sequence, capture_step, light }
+    stored = fake_frame(exposure.from_half(light.bits) else panic("it's finite"))
+    frames.put(("tower", sequence), StoredFrame { ..stored, captured_at: shot.captured_at() })
+    shots.push(shot)
+  }
+
+  whole = plain_list(shots, drawn.cut())
+  for from in 1..=whole.size + 1 {
+    for limit in [1, 2, 12] {
+      entries = whole[from - 1..].first_items(limit)
+      next = whole.get(from - 1 + limit)?.position
+      expect render_list.page(frames, "tower", drawn.cut(), from, limit)
+        == api.RenderPage { count: whole.size, entries, next }
+    }
+  }
 }
