@@ -1,7 +1,10 @@
 // These run the real page, in a simulated browser, against the real server.
 import test_tabs { BrowserTab, css, open_tab }
 import server/scenarios { anonymous, becomes_true, kill, start, wait }
-import ./helpers { create_project, frame, send_frame, shoot, with_server, with_tower }
+import ./helpers {
+  create_project, frame, save_cut, send_frame, shoot, shoot_at, with_long_weekend, with_server,
+  with_tower, working_cut,
+}
 
 with scenarios, test_tabs
 
@@ -220,5 +223,37 @@ test "whichever request is lost, the first screen ends up with the projects that
 
     // An Add that's known to have worked isn't offered again.
     expect (tab.value("New project") == "") == (method == "GET" and not is_taken)
+  })
+}
+
+fn shows_video(tab: BrowserTab, frames: Str, seconds: Str) -> Bool {
+  shows_soon(tab, "{frames} listed: {seconds} seconds at 25 frames a second")
+}
+
+test "the listed count and the video's length follow frames and cuts, beside a link to the CSV" {
+  with_long_weekend(() => {
+    tab = open_tab("/projects/tower")
+    expect shows_video(tab, "9 frames", "0.36")
+    expect tab.attribute("Download the list as CSV", "href") == "/api/projects/tower/render.csv"
+
+    save_cut(working_cut())
+    expect shows_video(tab, "6 frames", "0.24")
+    shoot_at(11, "2027-03-08T09:00:00")
+    expect shows_video(tab, "7 frames", "0.28")
+    save_cut(`{"weekdays": ["sat"]}`)
+    expect shows_video(tab, "1 frame", "0.04")
+    expect tab.is_visible("10 frames received (1–11), 1 missing") and column(tab, 1).size == 10
+  })
+}
+
+test "a count that can't be read is tried again, and doesn't hold up the gaps or the table" {
+  with_tower(() => {
+    tab = open_tab("/projects/tower")
+    wait(5s)
+    tab.set_network(:lost_request(2), only: "GET /api/projects/tower/render")
+    shoot(1, [0.0])
+    expect becomes_true(2s, () => tab.count(css(".problem")) == 1)
+    expect column(tab, 1) == ["1"]
+    expect shows_video(tab, "1 frame", "0.04") and tab.count(css(".problem")) == 0
   })
 }

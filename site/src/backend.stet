@@ -5,6 +5,9 @@ pub port Backend at "/api" {
   projects() -> api.ProjectList at "GET /projects"
   create_project(name: Str) at "POST /projects"
   gaps(project: Str) -> api.GapReport at "GET /projects/{project}/gaps"
+
   newest_entries(project: Str, from: Int?, limit: Int) -> api.TablePage
     at "GET /projects/{project}/deflicker?order=descending"
+
+  list_start(project: Str) -> api.RenderPage at "GET /projects/{project}/render?limit=1"
 }

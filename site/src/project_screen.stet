@@ -1,9 +1,10 @@
-// A project's gaps and deflicker table, which follow its frames as they arrive.
+// A project's cut, gaps and deflicker table, which follow its changes as they happen.
 import tab
 import web
 import ../../share/api { GapReport, Span, TablePage }
 import ./backend { Backend }
 
+const frames_per_second = 25
 const rows_per_page = 50
 const gaps_per_step = 100
 
@@ -14,6 +15,7 @@ const rows_after_gap = 10
 view ProjectScreen(name: Text, from: Int? = none) at "/projects/{name}" {
   var report: GapReport? = none
   var rows: TablePage? = none
+  var listed_count: Int? = none
   var problem: Text? = none
   var is_stale = true
   var is_disconnected = false
@@ -49,6 +51,9 @@ view ProjectScreen(name: Text, from: Int? = none) at "/projects/{name}" {
     new_report = await Backend.gaps(name)
     @rows = await Backend.newest_entries(name, from, rows_per_page)
     @report = new_report
+
+    // The count takes a walk of the whole project, so the gaps and the table don't wait for it.
+    @listed_count = (await Backend.list_start(name)).count
     @problem = none
   }
 
@@ -61,18 +66,32 @@ view ProjectScreen(name: Text, from: Int? = none) at "/projects/{name}" {
     } else if @is_disconnected {
       <p class="problem" role="alert">"Reconnecting. This may be out of date."</p>
     }
-    if @report is some(report) and @rows is some(rows) {
+    if @report is some(report) {
       if report.received is some(received) {
         <p class="summary">{summary(report, received)}</p>
-        <Gaps project={name} gaps={report.gaps} highest={received.last}/>
-        <DeflickerTable project={name} rows={rows} is_newest={from is none}/>
       } else {
         <p>
           "No frames yet. Have the camera POST them to " <code>"/api/projects/{name}/frames"</code>
         </p>
       }
     }
+    if @listed_count is some(count) {
+      <h2>"Cut"</h2>
+      <p class="listed">{video_summary(count)}</p>
+      <p><a href="/api/projects/{name}/render.csv" download>"Download the list as CSV"</a></p>
+    }
+    if @report is some(report) and report.received is some(received) and @rows is some(rows) {
+      <Gaps project={name} gaps={report.gaps} highest={received.last}/>
+      <DeflickerTable project={name} rows={rows} is_newest={from is none}/>
+    }
   </main>
+}
+
+// Two decimal places are exact at this rate.
+fn video_summary(count: Int) -> Text {
+  frames = count.with_noun("frame", "frames")
+  seconds = (F64(count) / F64(frames_per_second)).to_fixed(2)
+  "{frames} listed: {seconds} seconds at {frames_per_second} frames a second"
 }
 
 fn summary(report: GapReport, received: Span) -> Text {
