@@ -55,5 +55,5 @@ pub data RenderEntry is Json {
 pub data RenderPage { count: Int, entries: List<RenderEntry>, next: Int? }
 pub RenderPage is Json { writes_null = true }
 
-// The body of any refusal. `error` is a code for programs.
-pub data Refusal is Json { error: Text, message: Text }
+// The body of any refusal. `error` is a code for programs, and `field` is the input at fault.
+pub data Refusal is Json { error: Text, message: Text, field: Text? }

@@ -18,7 +18,7 @@ body {
 main { max-width: 56rem; margin: 0 auto; padding: 1.5rem 1rem 4rem; }
 h1 { overflow-wrap: anywhere; }
 a { color: var(--accent); }
-input, button { font: inherit; padding: 0.3rem 0.7rem; }
+input, textarea, button { font: inherit; padding: 0.3rem 0.7rem; }
 form { display: flex; flex-wrap: wrap; align-items: center; gap: 0.5rem; margin: 1rem 0; }
 label input { margin-left: 0.5rem; }
 
@@ -36,6 +36,20 @@ label input { margin-left: 0.5rem; }
 }
 
 .summary { font-size: 1.2rem; }
+
+.cut { display: grid; grid-template-columns: repeat(3, 1fr); align-items: start; gap: 0.75rem 1rem; }
+.cut .wide, .cut .form-error { grid-column: 1 / -1; }
+.cut div :is(input, textarea) { display: block; box-sizing: border-box; width: 100%; margin: 0; }
+.cut fieldset { margin: 0; padding: 0; border: 0; }
+.cut legend { padding: 0; }
+.cut fieldset label { display: inline-block; margin-right: 1rem; text-transform: capitalize; }
+.cut fieldset input { margin: 0 0.3rem 0 0; }
+.cut p { align-self: center; margin: 0; font-size: 0.875rem; }
+.cut .field-error { display: block; }
+
+@media (max-width: 40rem) {
+  .cut { grid-template-columns: 1fr; }
+}
 
 .gaps { display: flex; flex-wrap: wrap; gap: 0.5rem; padding: 0; list-style: none; }
 .gaps li { padding: 0.2rem 0.7rem; border: 1px solid var(--warning); border-radius: 1rem; }

@@ -1,6 +1,7 @@
 // These run the real page, in a simulated browser, against the real server.
 import test_tabs { BrowserTab, css, open_tab }
 import server/scenarios { anonymous, becomes_true, kill, start, wait }
+import ../share/cut { Weekday }
 import ./helpers {
   create_project, frame, save_cut, send_frame, shoot, shoot_at, with_long_weekend, with_server,
   with_tower, working_cut,
@@ -255,5 +256,143 @@ test "a count that can't be read is tried again, and doesn't hold up the gaps or
     expect becomes_true(2s, () => tab.count(css(".problem")) == 1)
     expect column(tab, 1) == ["1"]
     expect shows_video(tab, "1 frame", "0.04") and tab.count(css(".problem")) == 0
+  })
+}
+
+fn saved_cut() -> Text { anonymous().get("/api/projects/tower/cut").body }
+
+const cut_labels: List<Text> = [
+  "UTC offset (minutes)",
+  "First day",
+  "Last day",
+  "Start time",
+  "End time",
+  "Skip frames",
+  "Every (minutes)",
+  "Reach (frames)",
+]
+
+fn cut_fields(tab: BrowserTab) -> List<Text> { cut_labels.map(label => tab.value(label)) }
+
+fn ticked_days(tab: BrowserTab) -> Text {
+  Weekday.all.map(day => "{day.name}").filter(day => tab.is_checked(day)).join(" ")
+}
+
+test "the form saves every field of the cut, and shows them again" {
+  with_long_weekend(() => {
+    tab = open_tab("/projects/tower")
+    expect cut_fields(tab) == ["0", "", "", "00:00", "00:00", "", "0", "3"]
+
+    typed: List<Text> = ["-30", "2027-03-05", "2027-03-09", "06:30", "17:05", "9, 2-3", "15", "7"]
+    for i, label in cut_labels { tab.type(label, typed[i]) }
+    for day in ["tue", "sat"] { tab.click(day) }
+    tab.click("Save the cut")
+    expect saved_cut()
+      == `{"utc_offset":-30,"first_day":"2027-03-05","last_day":"2027-03-09",`
+        + `"weekdays":["mon","wed","thu","fri","sun"],"start":"06:30","end":"17:05",`
+        + `"skip":[{"first":9,"last":9},{"first":2,"last":3}],"every":15,"reach":7}`
+    expect shows_video(tab, "4 frames", "0.16")
+    for _ in 0..2 {
+      expect cut_fields(tab) == typed and ticked_days(tab) == "mon wed thu fri sun"
+      tab.reload()
+    }
+
+    for label in ["First day", "Last day", "Skip frames"] { tab.type(label, "") }
+    tab.click("Save the cut")
+    expect shows_video(tab, "7 frames", "0.28")
+  })
+}
+
+test "a refusal is shown beside its field, and what was typed stays" {
+  with_tower(() => {
+    save_cut(`{"first_day": "2027-03-08", "weekdays": ["mon"]}`)
+    before = saved_cut()
+    tab = open_tab("/projects/tower")
+    too_many = List.filled(1_001, "1").join(",")
+    for (label, name, bad, message) in [
+      ("Last day", "last_day", "2027-03-05", "can't be before the first day"),
+      ("Reach (frames)", "reach", "101", "must be from 0 to 100 frames"),
+      ("Every (minutes)", "every", "1441", "must be from 0 to 1,440 minutes"),
+      ("UTC offset (minutes)", "utc_offset", "841", "must be from -720 to 840 minutes"),
+      ("Skip frames", "skip", "5-4", "Write numbers or rising ranges, as in 7, 120-180."),
+      ("Skip frames", "skip", too_many[..], "Use at most 1,000 ranges."),
+    ] {
+      tab.type(label, bad)
+      tab.click("Save the cut")
+      expect tab.texts(css("div:has([name={name}]) > .field-error")) == [message]
+      expect tab.value(label) == bad and saved_cut() == before
+      tab.reload()
+    }
+
+    tab.click("mon")
+    tab.click("Save the cut")
+    expect tab.texts(css("fieldset .field-error")) == ["must have at least one day"]
+    expect saved_cut() == before
+  })
+}
+
+test "the form follows a cut that's saved elsewhere, but nothing wipes what's being typed" {
+  with_long_weekend(() => {
+    save_cut(working_cut())
+    tab = open_tab("/projects/tower")
+    expect shows_video(tab, "6 frames", "0.24")
+    tab.type("End time", "18:30")
+    shoot_at(11, "2027-03-08T09:00:00")
+    expect shows_video(tab, "7 frames", "0.28") and tab.value("End time") == "18:30"
+
+    save_cut(`{"weekdays": ["sat"], "end": "20:00", "reach": 9, "skip": [{"first": 1, "last": 2}]}`)
+    expect shows_video(tab, "1 frame", "0.04")
+    expect cut_fields(tab) == ["0", "", "", "00:00", "18:30", "1-2", "0", "9"]
+    expect ticked_days(tab) == "sat"
+
+    // Once it's saved, the end time follows too.
+    tab.click("Save the cut")
+    expect saved_cut().contains(`"end":"18:30"`) and saved_cut().contains(`"reach":9`)
+    save_cut(working_cut())
+    expect shows_video(tab, "7 frames", "0.28") and tab.value("End time") == "17:00"
+  })
+}
+
+test "what's typed outlasts the first frame, an outage and a time in the background" {
+  with_tower(() => {
+    tab = open_tab("/projects/tower")
+    tab.type("Skip frames", "4-")
+    tab.click("sun")
+    shoot(1, [0.0])
+    expect shows_video(tab, "1 frame", "0.04")
+
+    tab.set_network(:offline)
+    tab.hide()
+    save_cut(`{"reach": 9}`)
+    tab.show()
+    wait(5s)
+    tab.set_network(:ok)
+    expect becomes_true(20s, () => tab.value("Reach (frames)") == "9")
+    expect tab.value("Skip frames") == "4-" and not tab.is_checked("sun")
+  })
+}
+
+test "a read from before a save doesn't put the old cut back in the form" {
+  with_tower(() => {
+    tab = open_tab("/projects/tower")
+    wait(5s)
+    tab.set_network(:late_reply(3s), only: "GET /api/projects/tower/cut")
+    shoot(1, [0.0])
+    wait(1s)
+    tab.type("Reach (frames)", "9")
+    tab.click("Save the cut")
+    always(() => tab.value("Reach (frames)") == "9", () => wait(10s))
+  })
+}
+
+test "a save that's lost says so, and can be made again" {
+  with_tower(() => {
+    tab = open_tab("/projects/tower")
+    tab.set_network(each(:lost_request(1), :lost_reply(1)))
+    tab.type("Reach (frames)", "9")
+    tab.click("Save the cut")
+    expect shows_soon(tab, "This may or may not have been saved. Please check.")
+    tab.click("Save the cut")
+    expect saved_cut().contains(`"reach":9`) and tab.count(css(".form-error")) == 0
   })
 }

@@ -2,7 +2,9 @@
 import tab
 import web
 import ../../share/api { GapReport, Span, TablePage }
+import ../../share/cut { Cut }
 import ./backend { Backend }
+import ./cut_form { CutForm }
 
 const frames_per_second = 25
 const rows_per_page = 50
@@ -15,7 +17,9 @@ const rows_after_gap = 10
 view ProjectScreen(name: Text, from: Int? = none) at "/projects/{name}" {
   var report: GapReport? = none
   var rows: TablePage? = none
+  var cut: Cut? = none
   var listed_count: Int? = none
+  var save_count = 0
   var problem: Text? = none
   var is_stale = true
   var is_disconnected = false
@@ -31,8 +35,9 @@ view ProjectScreen(name: Text, from: Int? = none) at "/projects/{name}" {
   }
 
   // An event doesn't restart a read that's under way, or a burst of frames would starve the screen.
+  // A save does, since that read could put the old cut back in the form.
   task refresh {
-    restart on from
+    restart on from, @save_count
 
     loop {
       @is_stale = false
@@ -51,8 +56,9 @@ view ProjectScreen(name: Text, from: Int? = none) at "/projects/{name}" {
     new_report = await Backend.gaps(name)
     @rows = await Backend.newest_entries(name, from, rows_per_page)
     @report = new_report
+    @cut = await Backend.cut(name)
 
-    // The count takes a walk of the whole project, so the gaps and the table don't wait for it.
+    // The count takes a walk of the whole project, so nothing else waits for it.
     @listed_count = (await Backend.list_start(name)).count
     @problem = none
   }
@@ -75,10 +81,20 @@ view ProjectScreen(name: Text, from: Int? = none) at "/projects/{name}" {
         </p>
       }
     }
-    if @listed_count is some(count) {
+    if @cut is some(cut) {
       <h2>"Cut"</h2>
-      <p class="listed">{video_summary(count)}</p>
+      <p class="listed">
+        if @listed_count is some(count) { {video_summary(count)} } else { "Counting…" }
+      </p>
       <p><a href="/api/projects/{name}/render.csv" download>"Download the list as CSV"</a></p>
+      <CutForm
+        project={name}
+        saved={cut}
+        on.saved={
+          @cut = value
+          @save_count += 1
+        }
+      />
     }
     if @report is some(report) and report.received is some(received) and @rows is some(rows) {
       <Gaps project={name} gaps={report.gaps} highest={received.last}/>
