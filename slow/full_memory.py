@@ -40,6 +40,11 @@ def check_every_read(service, stored):
         cursor = page["next"]
     assert listed == stored
 
+    page = service.get_json(f"/api/projects/tower/render?from={len(stored)}")
+    assert page["count"] == len(stored) and page["entries"][0]["sequence"] == stored[-1]
+    lines = service.get("/api/projects/tower/render.csv").splitlines()[1:]
+    assert [int(line.split(b",")[1]) for line in lines] == stored
+
     assert service.get(f"/api/projects/tower/frames/{stored[-1]}") == frame(stored[-1])
     with service.connect() as connection:
         connection.request("GET", "/api/projects/tower/events")

@@ -1,11 +1,13 @@
 #!/usr/bin/env python3
 """Runs the built server on real sockets and files.
 
-It uploads a shuffled shoot from several connections, and the largest frame that's allowed. Then it
-kills the server, and compares the gaps and the table with answers from Python's own 16-bit floats
-and median. Set FRAMES to try a longer shoot. FRAMES=1000000 fills the project, and then also checks
-that one more frame is refused.
+It uploads a shuffled shoot from several connections, the largest frame that's allowed, and a cut
+with the most ranges and the widest reach. Then it kills the server, and compares the gaps, the
+table and the render list with answers from Python's own 16-bit floats, calendar and median. Set
+FRAMES to try a longer shoot. FRAMES=1000000 fills the project, and then also checks that one more
+frame is refused.
 """
+import csv
 import hashlib
 import http.client
 import json
@@ -16,6 +18,7 @@ import struct
 import subprocess
 from concurrent.futures import ThreadPoolExecutor
 from contextlib import closing
+from datetime import datetime, timedelta
 
 FRAME_COUNT = int(os.environ.get("FRAMES", 3000))
 MAX_FRAME_BYTES = 256 << 20
@@ -51,8 +54,12 @@ def create_project(name):
     assert call("POST", "/api/projects", body, {"content-type": "application/json"})[0] == 201
 
 
+def capture_ms(sequence):
+    return 1_800_000_000_000 + sequence * 20_001
+
+
 def frame(sequence, stops, pixels=b"pixels"):
-    return struct.pack(">4sIQe", b"TLF1", sequence, 1_800_000_000_000 + sequence, stops) + pixels
+    return struct.pack(">4sIQe", b"TLF1", sequence, capture_ms(sequence), stops) + pixels
 
 
 def plan_runs(rng):
@@ -101,6 +108,68 @@ def check_reports(runs):
     assert table == expected
 
 
+def save_cut(cut):
+    status, body = call("PUT", "/api/projects/tower/cut", json.dumps(cut, indent=4))
+    assert status == 200, (status, body)
+
+
+def plan_cut(rng, runs):
+    firsts = [rng.randrange(runs[-1][-1][0]) for _ in range(1000)]
+    return {
+        "utc_offset": -210,
+        "first_day": "2027-01-16",
+        "last_day": None,
+        "weekdays": ["sun", "mon", "tue", "wed", "fri", "sat"],
+        "start": "05:10",
+        "end": "02:45",
+        "skip": [{"first": first, "last": first + rng.randrange(6)} for first in firsts],
+        "every": 1,
+        "reach": 100,
+    }
+
+
+def plain_list(runs, cut):
+    """Returns the CSV's rows. It knows only hours that run through midnight, and no last day."""
+    skipped = {n for span in cut["skip"] for n in range(span["first"], span["last"] + 1)}
+    rows, last_slot = [], None
+    for run in runs:
+        listed = []
+        for sequence, stops in run:
+            utc = datetime(1970, 1, 1) + timedelta(milliseconds=capture_ms(sequence))
+            local = utc + timedelta(minutes=cut["utc_offset"])
+            day, weekday, clock = local.strftime("%Y-%m-%d %a %H:%M").lower().split()
+            if day < (cut["first_day"] or day) or weekday not in cut["weekdays"]:
+                continue
+            if cut["end"] <= clock < cut["start"] or sequence in skipped:
+                continue
+            slot = cut["every"] and (day, (local.hour * 60 + local.minute) // cut["every"])
+            if not slot or slot != last_slot:
+                listed.append((sequence, utc.isoformat(timespec="milliseconds") + "Z", stops))
+            last_slot = slot
+
+        for at, (sequence, captured_at, stops) in enumerate(listed):
+            window = listed[max(at - cut["reach"], 0) : at + cut["reach"] + 1]
+            median = statistics.median(near for _, _, near in window)
+            rows.append((len(rows) + 1, sequence, captured_at, stops, median, median - stops))
+    return rows
+
+
+def check_list(runs):
+    expected = plain_list(runs, get_json("/api/projects/tower/cut"))
+    status, body = call("GET", "/api/projects/tower/render.csv")
+    assert status == 200, (status, body)
+    heading, *lines = csv.reader(body.decode().splitlines())
+    assert [(int(a), int(b), c, *map(float, rest)) for a, b, c, *rest in lines] == expected
+
+    rows, cursor = [], 1
+    while cursor is not None:
+        page = get_json(f"/api/projects/tower/render?limit=10000&from={cursor}")
+        assert page["count"] == len(expected)
+        rows += [tuple(entry[name] for name in heading) for entry in page["entries"]]
+        cursor = page["next"]
+    assert rows == expected and len(rows) > FRAME_COUNT // 10
+
+
 def upload_largest(rng):
     """Returns the frame's hash."""
     path = "/api/projects/large/frames"
@@ -136,11 +205,17 @@ def main():
         if FRAME_COUNT == MAX_FRAME_COUNT:
             status, body = call("POST", "/api/projects/tower/frames", frame(0, 0))
             assert (status, json.loads(body)["error"]) == (507, "too_many_files")
+        cut = plan_cut(rng, runs)
+        save_cut(cut)
 
         server.kill()
         server.wait()
         server = start()
         check_reports(runs)
+        assert get_json("/api/projects/tower/cut") == cut
+        check_list(runs)
+        save_cut({})
+        check_list(runs)
         status, body = call("GET", "/api/projects/large/frames/1")
         assert status == 200 and hashlib.sha256(body).digest() == largest_hash
 
