@@ -51,6 +51,7 @@ pub view CutForm(project: Str, saved: Cut, on.saved: Cut) {
     on.saved(cut)
   }
 
+  // allow(unchecked-edit): the API replaces a cut whole, and has no way to refuse a stale save.
   <form
     class="cut"
     on.submit={
