@@ -1,6 +1,6 @@
 // Finds the frames that a cut lists, and numbers them.
 import ../share/cut { Cut }
-import ./cut_rules { Skips }
+import ./cut_rules { Sieve }
 import ./exposure { Exposure }
 import ./frame_format { max_sequence }
 import ./state { Frames }
@@ -33,7 +33,7 @@ pub fn stretch(
   size: Int,
   stop: Stop,
 ) -> Stretch {
-  var listed = List<Listed>(), skips = Skips(cut.skip)
+  var listed = List<Listed>(), sieve = Sieve(cut)
   var count = 0, last_seen = -1, run_start = 0, last_slot: Int? = none
   if after is some(known) {
     count = known.position
@@ -51,8 +51,7 @@ pub fn stretch(
     last_seen = sequence
 
     (captured_at, exposure) = row.read(frame => (frame.captured_at, frame.exposure))
-    is_skipped = skips.advance_to(sequence)
-    if is_skipped or not cut_rules.fits(cut, captured_at) { continue }
+    if not sieve.passes(sequence, captured_at) { continue }
 
     slot = cut_rules.slot_of(cut, captured_at)
     if slot is not none and slot == last_slot { continue }

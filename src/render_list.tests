@@ -1,4 +1,5 @@
 import server/store
+import ../share/cut { Weekday }
 import ./state { fake_frame, StoredFrame }
 
 // Frames that are 20 seconds apart, with a gap after every 700.
@@ -26,4 +27,10 @@ test "the batches make up the whole list, wherever they cut its windows and its 
 
   expect found.size == count.ceil_div(max(3 * minutes, 1))
   expect found == page(frames, "tower", cut, 1, 10_000).entries
+}
+
+// Searching this cut's weekdays for each frame would take this test far past its time limit.
+test "a weekday that's repeated as often as a request has room for doesn't slow the list" {
+  weekdays = List.filled(170_000, Weekday.mon) + [Weekday.thu]
+  expect page(long_shoot(250_000), "tower", Cut { weekdays }, 1, 1).count == 17 * 4_320
 }
