@@ -39,7 +39,10 @@ fn download(_: Anyone, edit out: http.Stream, project: Str, request: Request) {
     to.add("position,sequence,captured_at,exposure,median,correction\n")
     var start = Bookmark {}
     loop {
+      invariant start.suits(state.frames, project, cut)
+
       (lines, next) = request.compute(() => {
+        prove start.suits(state.frames, project, cut)
         batch = render_list.batch(state.frames, project, cut, start)
         (batch.entries.map(entry => csv_line(entry)).join(""), batch.next)
       })

@@ -3,11 +3,36 @@ import ../share/api { RenderEntry, Span }
 import ../share/cut { Cut, Reach }
 import ./deflicker
 import ./exposure { to_stops }
-import ./listing { Listed }
+import ./listing { is_listed, list_size, Listed, position_of, Stretch }
 import ./reports { PageSize }
 import ./state { Frames }
 
 pub type Position = Int where it >= 1
+
+// Whether the entry is about a listed frame, and shows that frame's own position, time and
+// exposure.
+spec fn is_accurate(entry: RenderEntry, frames: Frames, project: Str, cut: Cut) -> Bool {
+  is_listed(frames, project, cut, entry.sequence)
+    and entry.position == position_of(frames, project, cut, entry.sequence)
+    and frames.row((project, entry.sequence)) is some(frame)
+    and entry.captured_at == frame.captured_at
+    and entry.exposure == to_stops(frame.exposure)
+}
+
+// Whether these are the `limit` entries from position `from` on, or as many as the list has.
+spec fn are_entries_from(
+  found: [RenderEntry],
+  from: Int,
+  limit: Int,
+  frames: Frames,
+  project: Str,
+  cut: Cut,
+) -> Bool {
+  found.size == min(max(list_size(frames, project, cut) - from + 1, 0), limit)
+    and every i in 0..found.size {
+      found[i].position == from + i and is_accurate(found[i], frames, project, cut)
+    }
+}
 
 pub fn page(
   frames: Frames,
@@ -16,54 +41,87 @@ pub fn page(
   from: Position,
   limit: PageSize,
 ) -> api.RenderPage {
-  // The entries' windows need up to `reach` more frames on each side.
-  lead = min(cut.reach, from - 1)
-  size = lead + limit + cut.reach
-  stretch = listing.stretch(frames, project, cut, none, from - lead, size, :at_the_end)
-  api.RenderPage {
-    count: stretch.count,
-    entries: entries(stretch.listed, cut.reach, lead, limit),
-    next: if stretch.count - from >= limit { from + limit } else { none },
-  }
+  claim result.count == list_size(frames, project, cut)
+  claim are_entries_from(result.entries, from, limit, frames, project, cut)
+
+  // `next` is the position after the page's last, if the list has one.
+  claim (result.next is not none) == (from + limit <= result.count)
+  claim if result.next is some(next) { next == from + limit }
+
+  Part { entries, count, next } =
+    read_part(frames, project, cut, Bookmark { from }, limit, :at_the_end)
+  api.RenderPage { count, entries, next: if next.from <= count { next.from } else { none } }
 }
 
-// Where a batch begins. `resume_after` is the last listed frame that it doesn't need.
+// Where to begin reading. `resume_after` is a listed frame from before the first entry's window.
 pub data Bookmark { from: Position = 1, resume_after: Listed? = none }
+
+pub spec fn Bookmark.suits(self, frames: Frames, project: Str, cut: Cut) -> Bool {
+  if @resume_after is some(known) {
+    known.is_accurate(frames, project, cut) and known.position < @from - cut.reach
+  }
+}
 
 // `next` is none after the last batch.
 pub data Batch { entries: List<RenderEntry>, next: Bookmark? }
 
 const batch_size = 1_000
 
-// Like a page, but it walks only the frames that it needs, so it suits reading the whole list. Its
-// bookmark is only good for the same frames and cut.
+// Like a page, but it walks only the frames that it needs, so it suits reading the whole list.
 pub fn batch(frames: Frames, project: Str, cut: Cut, start: Bookmark) -> Batch {
-  lead = min(cut.reach, start.from - 1)
-  size = lead + batch_size + cut.reach
-  listed = listing.stretch(
-    frames,
-    project,
-    cut,
-    start.resume_after,
-    start.from - lead,
-    size,
-    :when_full,
-  ).listed
-  found = entries(listed, cut.reach, lead, batch_size)
-  if found.size < batch_size { return Batch { entries: found, next: none } }
+  proved require start.suits(frames, project, cut)
+  claim are_entries_from(result.entries, start.from, batch_size, frames, project, cut)
 
-  resume_after = listed[lead + batch_size - cut.reach - 1]
-  Batch { entries: found, next: Bookmark { from: start.from + batch_size, resume_after } }
+  // The next batch begins where this one ends, and the last one ends the list.
+  claim match result.next {
+    some(next) => next.from == start.from + result.entries.size and next.suits(frames, project, cut)
+    none => start.from + result.entries.size > list_size(frames, project, cut)
+  }
+
+  Part { entries, next, .. } = read_part(frames, project, cut, start, batch_size, :when_full)
+  Batch { next: if entries.size == batch_size { next } else { none }, entries }
 }
 
-// Gives up to `limit` entries, for the frames that follow the first `lead`.
-fn entries(listed: [Listed], reach: Reach, lead: Int, limit: PageSize) -> List<RenderEntry> {
-  var found = List<RenderEntry>()
-  for at in lead..min(lead + limit, listed.size) { found.push(entry(listed, reach, at)) }
-  found
+data Part { entries: List<RenderEntry>, count: Int, next: Bookmark }
+
+fn read_part(
+  frames: Frames,
+  project: Str,
+  cut: Cut,
+  start: Bookmark,
+  limit: PageSize,
+  stop: listing.Stop,
+) -> Part {
+  proved require start.suits(frames, project, cut)
+  claim are_entries_from(result.entries, start.from, limit, frames, project, cut)
+  claim if stop is :at_the_end { result.count == list_size(frames, project, cut) }
+  claim result.next.from == start.from + result.entries.size
+  claim result.next.suits(frames, project, cut)
+
+  // The entries' windows need up to `reach` more frames on each side.
+  lead = min(cut.reach, start.from - 1)
+  (first, size) = (start.from - lead, lead + limit + cut.reach)
+  Stretch { listed, count } =
+    listing.stretch(frames, project, cut, start.resume_after, first, size, stop)
+
+  var entries = List<RenderEntry>()
+  for at in lead..min(lead + limit, listed.size) {
+    invariant entries.size == at - lead
+    invariant every i in 0..entries.size {
+      entries[i].position == start.from + i and is_accurate(entries[i], frames, project, cut)
+    }
+
+    entries.push(entry(listed, cut.reach, at))
+  }
+
+  resume_after = listed.get(lead + entries.size - cut.reach - 1)
+  Part { next: Bookmark { from: start.from + entries.size, resume_after }, entries, count }
 }
 
 fn entry(listed: [Listed], reach: Reach, at: Int) -> RenderEntry {
+  require 0 <= at < listed.size
+  claim result.exposure == to_stops(listed[at].exposure)
+
   frame = listed[at]
   (first, last) = window_around(listed, reach, at)
   median = deflicker.median_of(listed[first..last + 1].map(near => near.exposure))
