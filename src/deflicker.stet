@@ -11,12 +11,12 @@ const radius = 3
 // `median` is over the frames in `window`. Adding `correction` to the frame's exposure gives it.
 pub data Adjustment { window: Span, median: Ticks, correction: Ticks }
 
-spec fn stored_exposure(frames: Frames, project: Str, sequence: Int) -> Int {
+pub spec fn stored_exposure(frames: Frames, project: Str, sequence: Int) -> Int {
   frames.row((project, sequence))?.exposure else 0
 }
 
 // Whether every number from `a` to `b`, in either direction, is stored.
-spec fn in_same_run(frames: Frames, project: Str, a: Int, b: Int) -> Bool {
+pub spec fn in_same_run(frames: Frames, project: Str, a: Int, b: Int) -> Bool {
   every n in min(a, b)..max(a, b) + 1 { is_stored(frames, project, n) }
 }
 
@@ -26,7 +26,7 @@ spec fn has_rank(value: Int, values: [Int], rank: Int) -> Bool {
 }
 
 // The middle value, or else the point midway between the two middle values.
-spec fn is_median(median: Int, values: [Int]) -> Bool {
+pub spec fn is_median(median: Int, values: [Int]) -> Bool {
   any low in values {
     any high in values {
       has_rank(low, values, (values.size - 1) / 2)

@@ -1,23 +1,12 @@
 // The list to render from: the frames that a cut lists, each with its correction.
-import ../share/api { RenderEntry, Span }
-import ../share/cut { Cut, Reach }
-import ./deflicker
-import ./exposure { to_stops }
-import ./listing { is_listed, list_size, Listed, position_of, Stretch }
+import ../share/api { RenderEntry }
+import ../share/cut { Cut }
+import ./listing { list_size, Listed, Stretch }
+import ./render_entry { is_accurate }
 import ./reports { PageSize }
 import ./state { Frames }
 
 pub type Position = Int where it >= 1
-
-// Whether the entry is about a listed frame, and shows that frame's own position, time and
-// exposure.
-spec fn is_accurate(entry: RenderEntry, frames: Frames, project: Str, cut: Cut) -> Bool {
-  is_listed(frames, project, cut, entry.sequence)
-    and entry.position == position_of(frames, project, cut, entry.sequence)
-    and frames.row((project, entry.sequence)) is some(frame)
-    and entry.captured_at == frame.captured_at
-    and entry.exposure == to_stops(frame.exposure)
-}
 
 // Whether these are the `limit` entries from position `from` on, or as many as the list has.
 spec fn are_entries_from(
@@ -111,36 +100,10 @@ fn read_part(
       entries[i].position == start.from + i and is_accurate(entries[i], frames, project, cut)
     }
 
-    entries.push(entry(listed, cut.reach, at))
+    proof render_entry.entry_is_accurate(listed, at, frames, project, cut)
+    entries.push(render_entry.entry(listed, cut.reach, at))
   }
 
   resume_after = listed.get(lead + entries.size - cut.reach - 1)
   Part { next: Bookmark { from: start.from + entries.size, resume_after }, entries, count }
-}
-
-fn entry(listed: [Listed], reach: Reach, at: Int) -> RenderEntry {
-  require 0 <= at < listed.size
-  claim result.exposure == to_stops(listed[at].exposure)
-
-  frame = listed[at]
-  (first, last) = window_around(listed, reach, at)
-  median = deflicker.median_of(listed[first..last + 1].map(near => near.exposure))
-  RenderEntry {
-    position: frame.position,
-    sequence: frame.sequence,
-    captured_at: frame.captured_at,
-    exposure: to_stops(frame.exposure),
-    window: Span { first: listed[first].sequence, last: listed[last].sequence },
-    median: to_stops(median),
-    correction: to_stops(median - frame.exposure),
-  }
-}
-
-// Returns where in `listed` the window's first and last frames are.
-fn window_around(listed: [Listed], reach: Reach, at: Int) -> (Int, Int) {
-  run_start = listed[at].run_start
-  var first = max(at - reach, 0), last = min(at + reach, listed.size - 1)
-  while listed[first].run_start != run_start { first += 1 }
-  while listed[last].run_start != run_start { last -= 1 }
-  (first, last)
 }

@@ -1,0 +1,223 @@
+// Works out a listed frame's window, median and correction from the listed frames around it.
+import ../share/api { RenderEntry, Span }
+import ../share/cut { Cut, Reach }
+import ./deflicker { Adjustment, in_same_run, is_median, stored_exposure }
+import ./exposure { Exposure, to_stops }
+import ./listing { are_listed_from, is_listed, list_size, Listed, position_of }
+import ./state { Frames }
+
+// Whether frame `n` counts toward the median of frame `sequence`.
+spec fn is_near(frames: Frames, project: Str, cut: Cut, sequence: Int, n: Int) -> Bool {
+  distance = position_of(frames, project, cut, n) - position_of(frames, project, cut, sequence)
+  -cut.reach <= distance <= cut.reach and in_same_run(frames, project, n, sequence)
+}
+
+// Whether these are the exposures of the window's listed frames, once each, and no others.
+pub spec fn are_exposures_in(
+  exposures: [Exposure],
+  window: Span,
+  frames: Frames,
+  project: Str,
+  cut: Cut,
+) -> Bool {
+  start = position_of(frames, project, cut, window.first)
+  exposures.size == position_of(frames, project, cut, window.last) - start + 1
+    and (every i in 0..exposures.size {
+      any n in window.first..window.last + 1 {
+        is_listed(frames, project, cut, n) and exposures[i] == stored_exposure(frames, project, n)
+      }
+    })
+    and every n in window.first..window.last + 1 {
+      if is_listed(frames, project, cut, n) {
+        exposures.get(position_of(frames, project, cut, n) - start) is some(shown)
+          and shown == stored_exposure(frames, project, n)
+      }
+    }
+}
+
+// Whether the window begins and ends at listed frames, and has just those that are near enough.
+pub spec fn is_window(window: Span, sequence: Int, frames: Frames, project: Str, cut: Cut) -> Bool {
+  is_listed(frames, project, cut, window.first)
+    and is_listed(frames, project, cut, window.last)
+    and every n: Int {
+      if is_listed(frames, project, cut, n) {
+        (window.first <= n <= window.last) == is_near(frames, project, cut, sequence, n)
+      }
+    }
+}
+
+pub spec fn is_right(
+  adjusted: Adjustment,
+  sequence: Int,
+  frames: Frames,
+  project: Str,
+  cut: Cut,
+) -> Bool {
+  is_window(adjusted.window, sequence, frames, project, cut)
+    and stored_exposure(frames, project, sequence) + adjusted.correction == adjusted.median
+    and any exposures: List<Exposure> {
+      are_exposures_in(exposures, adjusted.window, frames, project, cut)
+        and is_median(adjusted.median, exposures)
+    }
+}
+
+spec fn shows(entry: RenderEntry, adjusted: Adjustment) -> Bool {
+  entry.window == adjusted.window
+    and entry.median == to_stops(adjusted.median)
+    and entry.correction == to_stops(adjusted.correction)
+}
+
+// Whether the entry is about a listed frame, and shows that frame's own position, time, exposure
+// and adjustment.
+pub spec fn is_accurate(entry: RenderEntry, frames: Frames, project: Str, cut: Cut) -> Bool {
+  is_listed(frames, project, cut, entry.sequence)
+    and entry.position == position_of(frames, project, cut, entry.sequence)
+    and frames.row((project, entry.sequence)) is some(frame)
+    and entry.captured_at == frame.captured_at
+    and entry.exposure == to_stops(frame.exposure)
+    and (entry.correction == 0.0) == (entry.exposure == entry.median)
+    and any adjusted: Adjustment {
+      is_right(adjusted, entry.sequence, frames, project, cut) and shows(entry, adjusted)
+    }
+}
+
+pub fn entry(listed: [Listed], reach: Reach, at: Int) -> RenderEntry {
+  require 0 <= at < listed.size
+  claim result.exposure == to_stops(listed[at].exposure)
+  claim shows(result, adjustment(listed, reach, at))
+  claim (result.correction == 0.0) == (result.exposure == result.median)
+
+  frame = listed[at]
+  adjusted = adjustment(listed, reach, at)
+  proof exposure.sum_survives_conversion(frame.exposure, adjusted.correction, adjusted.median)
+  RenderEntry {
+    position: frame.position,
+    sequence: frame.sequence,
+    captured_at: frame.captured_at,
+    exposure: to_stops(frame.exposure),
+    window: adjusted.window,
+    median: to_stops(adjusted.median),
+    correction: to_stops(adjusted.correction),
+  }
+}
+
+fn adjustment(listed: [Listed], reach: Reach, at: Int) -> Adjustment {
+  require 0 <= at < listed.size
+
+  (first, last) = window_around(listed, reach, at)
+  median = deflicker.median_of(listed[first..last + 1].map(near => near.exposure))
+  window = Span { first: listed[first].sequence, last: listed[last].sequence }
+  Adjustment { window, median, correction: median - listed[at].exposure }
+}
+
+// Returns where in `listed` the window's first and last frames are.
+fn window_around(listed: [Listed], reach: Reach, at: Int) -> (Int, Int) {
+  require 0 <= at < listed.size
+  claim never panics
+  claim terminates
+  claim max(at - reach, 0) <= result.0 <= at <= result.1 <= min(at + reach, listed.size - 1)
+  claim listed[result.0].run_start == listed[at].run_start
+  claim listed[result.1].run_start == listed[at].run_start
+  claim every i in max(at - reach, 0)..min(at + reach + 1, listed.size) {
+    if listed[i].run_start == listed[at].run_start { result.0 <= i <= result.1 }
+  }
+
+  run_start = listed[at].run_start
+  var first = max(at - reach, 0), last = min(at + reach, listed.size - 1)
+  while listed[first].run_start != run_start { first += 1 }
+  while listed[last].run_start != run_start { last -= 1 }
+  (first, last)
+}
+
+// Whether `listed` is a stretch of the list that has every frame within reach of the one `at`.
+pub spec fn surrounds(listed: [Listed], at: Int, frames: Frames, project: Str, cut: Cut) -> Bool {
+  0 <= at < listed.size
+    and are_listed_from(listed, listed[0].position, frames, project, cut)
+    and (at >= cut.reach or listed[0].position == 1)
+    and (at + cut.reach < listed.size
+      or listed[0].position + listed.size - 1 == list_size(frames, project, cut))
+}
+
+pub proof fn entry_is_accurate(listed: [Listed], at: Int, frames: Frames, project: Str, cut: Cut) {
+  require surrounds(listed, at, frames, project, cut)
+  claim is_accurate(entry(listed, cut.reach, at), frames, project, cut)
+
+  (first, last) = window_around(listed, cut.reach, at)
+  adjusted = adjustment(listed, cut.reach, at)
+  prove every n: Int {
+    if is_listed(frames, project, cut, n) {
+      (listed[first].sequence <= n <= listed[last].sequence)
+        == is_near(frames, project, cut, listed[at].sequence, n)
+    }
+  } by {
+    if is_listed(frames, project, cut, n) {
+      locate(listed, n, first, frames, project, cut)
+      locate(listed, n, last, frames, project, cut)
+      locate(listed, n, at, frames, project, cut)
+    }
+  }
+
+  exposures = listed[first..last + 1].map(near => near.exposure)
+  prove every n in listed[first].sequence..listed[last].sequence + 1 {
+    if is_listed(frames, project, cut, n) {
+      exposures.get(position_of(frames, project, cut, n) - listed[first].position) is some(shown)
+        and shown == stored_exposure(frames, project, n)
+    }
+  } by {
+    if is_listed(frames, project, cut, n) {
+      locate(listed, n, first, frames, project, cut)
+      locate(listed, n, last, frames, project, cut)
+    }
+  }
+
+  prove every i in 0..exposures.size {
+    any n in listed[first].sequence..listed[last].sequence + 1 {
+      is_listed(frames, project, cut, n) and exposures[i] == stored_exposure(frames, project, n)
+    }
+  } by {
+    locate(listed, listed[first + i].sequence, first, frames, project, cut)
+    locate(listed, listed[first + i].sequence, last, frames, project, cut)
+  }
+
+  prove are_exposures_in(exposures, adjusted.window, frames, project, cut)
+  prove is_median(adjusted.median, exposures)
+  prove is_right(adjusted, listed[at].sequence, frames, project, cut)
+}
+
+// Any listed frame `n` is where its position says, in relation to the stretch and to its frame
+// `at`.
+proof fn locate(listed: [Listed], n: Int, at: Int, frames: Frames, project: Str, cut: Cut) {
+  require 0 <= at < listed.size, are_listed_from(listed, listed[0].position, frames, project, cut)
+  require is_listed(frames, project, cut, n)
+
+  spec index = position_of(frames, project, cut, n) - listed[0].position
+  claim 1 <= position_of(frames, project, cut, n) <= list_size(frames, project, cut)
+  claim (n < listed[at].sequence) == (index < at) and (n == listed[at].sequence) == (index == at)
+  claim if 0 <= index < listed.size {
+    listed[index].sequence == n
+      and (listed[index].run_start == listed[at].run_start)
+        == in_same_run(frames, project, n, listed[at].sequence)
+  }
+
+  listing.positions_follow_sequences(frames, project, cut, n, listed[at].sequence)
+  if 0 <= index < listed.size {
+    listing.positions_follow_sequences(frames, project, cut, n, listed[index].sequence)
+  }
+}
+
+// Steady light is left alone, however bright the frames that are left out or across a gap are.
+pub proof fn steady_run_is_not_corrected(
+  shown: RenderEntry,
+  frames: Frames,
+  project: Str,
+  cut: Cut,
+) {
+  require is_accurate(shown, frames, project, cut)
+  require every n: Int {
+    if is_listed(frames, project, cut, n) and in_same_run(frames, project, n, shown.sequence) {
+      stored_exposure(frames, project, n) == stored_exposure(frames, project, shown.sequence)
+    }
+  }
+
+  claim shown.correction == 0.0
+}
