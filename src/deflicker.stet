@@ -74,7 +74,7 @@ fn read_exposure(frames: Frames, project: Str, sequence: Int) -> Exposure {
   frames.read((project, sequence), frame => frame.exposure) else panic("the frame isn't stored")
 }
 
-fn exposures_in(frames: Frames, project: Str, window: Span) -> List<Exposure> {
+pub fn exposures_in(frames: Frames, project: Str, window: Span) -> List<Exposure> {
   require window.first <= window.last
   claim result.size == window.last - window.first + 1
   claim every i in 0..result.size {
@@ -107,6 +107,10 @@ proof fn sorting_finds_rank(values: [Int], in_order: [Int], rank: Int) {
   }
 
   claim values.has(in_order[rank]) and has_rank(in_order[rank], values, rank)
+}
+
+pub proof fn there_is_one_median(values: [Int], a: Int, b: Int) {
+  claim if is_median(a, values) and is_median(b, values) { a == b }
 }
 
 // Whatever is stored across a gap, or in another project, a frame's adjustment is the same. Here
