@@ -38,6 +38,18 @@ fn replace_cut(
 }
 
 fn save(edit state: State, project: Str, cut: Cut) {
+  // It's refused just if its dates are backward, and then nothing changes.
+  claim fails
+    == (cut.first_day is some(from)
+      and cut.last_day is some(to)
+      and to.day_number() < from.day_number())
+  claim if fails { identical(state, old state) }
+  claim if succeeds { cut_of(state, project) == cut }
+
+  // The gaps and the table come from the frames alone, so they stay as they are too.
+  claim identical(state, State { ..old state, cuts: state.cuts })
+  claim state.cuts.differs_only_at((old state).cuts, project)
+
   if cut.first_day is some(first) and cut.last_day is some(last) and last < first {
     fail error.with_field(error.bad_request("can't be before the first day"), "last_day")
   }
