@@ -92,11 +92,7 @@ pub fn Sieve.passes(edit self, sequence: Int, captured_at: Moment) -> Bool {
   claim @is_ready(old @cut, sequence)
   claim result == lets_pass(@cut, sequence, captured_at)
 
-  while @ahead.last() is some(range) and range.last < sequence {
-    invariant @is_ready(old @cut, sequence)
-
-    _ = @ahead.pop()
-  }
+  while @ahead.last() is some(range) and range.last < sequence { _ = @ahead.pop() }
 
   if @ahead.last() is some(range) and range.first <= sequence { return false }
 

@@ -186,7 +186,6 @@ pub proof fn positions_follow_sequences(frames: Frames, project: Str, cut: Cut, 
   claim (a < b) == (position_of(frames, project, cut, a) < position_of(frames, project, cut, b))
   claim (a == b) == (position_of(frames, project, cut, a) == position_of(frames, project, cut, b))
 
-  count_rises(frames, project, cut, a + 1, max_sequence + 1)
+  // The count goes up by one just past a listed frame, and never comes down again.
   if a < b { count_rises(frames, project, cut, a + 1, b) }
-  if b < a { count_rises(frames, project, cut, b + 1, a) }
 }

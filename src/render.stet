@@ -39,6 +39,7 @@ fn download(_: Anyone, edit out: http.Stream, project: Str, request: Request) {
     to.add("position,sequence,captured_at,exposure,median,correction\n")
     var start = Bookmark {}
     loop {
+      // A bookmark is only good for the frames and the cut that it came from.
       invariant start.suits(state.frames, project, cut)
 
       (lines, next) = request.compute(() => {

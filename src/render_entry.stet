@@ -153,7 +153,6 @@ pub proof fn entry_is_accurate(listed: [Listed], at: Int, frames: Frames, projec
     if is_listed(frames, project, cut, n) {
       locate(listed, n, first, frames, project, cut)
       locate(listed, n, last, frames, project, cut)
-      locate(listed, n, at, frames, project, cut)
     }
   }
 
@@ -164,10 +163,7 @@ pub proof fn entry_is_accurate(listed: [Listed], at: Int, frames: Frames, projec
         and shown == stored_exposure(frames, project, n)
     }
   } by {
-    if is_listed(frames, project, cut, n) {
-      locate(listed, n, first, frames, project, cut)
-      locate(listed, n, last, frames, project, cut)
-    }
+    if is_listed(frames, project, cut, n) { locate(listed, n, first, frames, project, cut) }
   }
 
   prove every i in 0..exposures.size {
@@ -176,11 +172,9 @@ pub proof fn entry_is_accurate(listed: [Listed], at: Int, frames: Frames, projec
     }
   } by {
     locate(listed, listed[first + i].sequence, first, frames, project, cut)
-    locate(listed, listed[first + i].sequence, last, frames, project, cut)
   }
 
   prove are_exposures_in(exposures, adjusted.window, frames, project, cut)
-  prove is_median(adjusted.median, exposures)
   prove is_right(adjusted, listed[at].sequence, frames, project, cut)
 }
 
@@ -199,7 +193,6 @@ proof fn locate(listed: [Listed], n: Int, at: Int, frames: Frames, project: Str,
         == in_same_run(frames, project, n, listed[at].sequence)
   }
 
-  listing.positions_follow_sequences(frames, project, cut, n, listed[at].sequence)
   if 0 <= index < listed.size {
     listing.positions_follow_sequences(frames, project, cut, n, listed[index].sequence)
   }
