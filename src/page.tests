@@ -299,7 +299,9 @@ test "the form saves every field of the cut, and shows them again" {
 
     for label in ["First day", "Last day", "Skip frames"] { tab.type(label, "") }
     tab.click("Save the cut")
-    expect shows_video(tab, "7 frames", "0.28")
+    expect shows_video(tab, "7 frames", "0.28") and tab.is_visible("Saved.")
+    tab.type("Reach (frames)", "8")
+    expect not tab.is_visible("Saved.")
   })
 }
 
@@ -394,5 +396,17 @@ test "a save that's lost says so, and can be made again" {
     expect shows_soon(tab, "This may or may not have been saved. Please check.")
     tab.click("Save the cut")
     expect saved_cut().contains(`"reach":9`) and tab.count(css(".form-error")) == 0
+  })
+}
+
+test "the form saves a cut at every limit just as it was" {
+  with_tower(() => {
+    skip = List.filled_by(1_000, i => "\{\"first\": {i}, \"last\": {0xffff_ffff - i}}").join(",")
+    limits = `"utc_offset": -720, "last_day": "9999-12-31", "end": "23:59", "every": 1440`
+    save_cut("\{{limits}, \"reach\": 100, \"skip\": [{skip}]}")
+    before = saved_cut()
+    tab = open_tab("/projects/tower")
+    tab.click("Save the cut")
+    expect tab.is_visible("Saved.") and saved_cut() == before
   })
 }

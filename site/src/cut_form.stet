@@ -46,15 +46,20 @@ fn explained(error: CallError) -> CallError {
 
 // Each field follows `saved` until someone changes that field, and again once the form is reset.
 pub view CutForm(project: Str, saved: Cut, on.saved: Cut) {
+  var is_just_saved = false
+
   fn save(fields: Fields) {
     cut = await Backend.save_cut(project, fields.to_cut()) catch error { fail explained(error) }
     on.saved(cut)
+    @is_just_saved = true
   }
 
   // allow(unchecked-edit): the API replaces a cut whole, and has no way to refuse a stale save.
   <form
     class="cut"
+    on.input={@is_just_saved = false}
     on.submit={
+      @is_just_saved = false
       await save(form)
       form.reset()
     }
@@ -101,5 +106,8 @@ pub view CutForm(project: Str, saved: Cut, on.saved: Cut) {
       </label>
     </div>
     <button>"Save the cut"</button>
+    <p role="status">
+      if @is_just_saved { "Saved." }
+    </p>
   </form>
 }
