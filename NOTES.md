@@ -26,8 +26,9 @@ None.
 - An upload that's malformed or cut off doesn't use up its number. One that arrived whole is still saved if its connection then breaks, so its frame may be missing for a moment and then appear.
 - A power failure during an upload can leave that upload's file in DATA/blobs for good. No route shows it and its number stays free, so it only wastes disk space.
 - A frame that's too large gets 413. A full project gets 507 `too_many_files` for its count of frames, or 403 `over_quota` for its bytes, but a repeat still gets 409. One project too many gets 409 `conflict`. A full disk gets 507 too, and so does full memory. Then the frames, the gaps and the table can still be read, though a reply of more than about 1% of the memory, such as a very long page, may get 503.
-- A cut comes back as it was sent: its weekdays and ranges aren't sorted or merged, and a repeat among them is allowed. Saving the very same cut again sends no `changed`. Of two cuts that are saved at once, the later replaces the earlier whole.
+- A cut comes back as it was sent: its weekdays and ranges aren't sorted or merged, and a repeat among them is allowed. Saving the very same cut again sends no `changed`. Of two cuts that are saved at once, the later replaces the earlier whole. A body of over 1 MiB gets 413.
 - The render list is always worked out from the frames and the cut stored now, so a late frame or a new cut can move positions between one page and the next. Only the CSV is from one moment.
+- The CSV's lines end in LF, and a tiny number has an exponent, as in `5.960464477539063e-8`.
 - The list of projects is read when it opens or its tab comes back, and after each Add, even one that fails. A read that fails is tried again each second. Its counts don't follow frames as they arrive.
-- A project's page reads again at most once a second, and rests while its tab is hidden. It shows the table newest first, 50 frames at a time and to three decimal places, and the last 100 gaps until it's asked for more. The API's numbers aren't rounded.
-- In the cut's form, a field that I've changed keeps what I typed until I save. The other fields follow a cut that's saved elsewhere.
+- A project's page reads again at most once a second, or at once after it saves a cut, and rests while its tab is hidden. It shows the table newest first, 50 frames at a time and to three decimal places, and the last 100 gaps until it's asked for more. The API's numbers aren't rounded.
+- In the cut's form, a field that I've changed keeps what I typed until I save. The other fields follow a cut that's saved elsewhere, and Save sends all that the form shows.

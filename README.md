@@ -1,6 +1,6 @@
 # Time-Lapse Frame Sequencer
 
-An HTTP service that stores a time-lapse camera's frames, lists the gaps in their sequence numbers, and builds a deflicker table from a moving median of exposure that never bridges a gap. A page shows the gaps and the table, and updates as frames arrive.
+An HTTP service that stores a time-lapse camera's frames, lists the gaps in their sequence numbers, and builds a deflicker table from a moving median of exposure that never bridges a gap. Each project has a cut, which chooses the frames to render, and gives a list of them with their own corrections. A page shows the gaps and the table, edits the cut, and updates as frames arrive.
 
 **Nobody signs in,** so anyone who can reach the service can read and add frames.
 
@@ -29,6 +29,9 @@ This creates a project, and uploads frames 1, 2, 3 and 6:
     curl $api/tower/gaps        # one gap, from 4 to 5
     curl $api/tower/deflicker   # frame 2 is corrected by -1.5, and the others by 0
 
+    curl -X PUT $api/tower/cut --json '{"skip": [{"first": 2, "last": 2}]}'
+    curl $api/tower/render.csv  # frames 1, 3 and 6
+
 ## A frame
 
 Numbers are big-endian.
@@ -49,6 +52,26 @@ Numbers are big-endian.
 
 A frame's **window** is the frame and up to three on each side, stopping at a gap. Its **median** is the middle exposure in the window, or the mean of the two middle ones. Its **correction** is the median minus its own exposure: brighten the frame by that many stops.
 
+## The cut and the render list
+
+| Field | Values | Default |
+|-|-|-|
+| `utc_offset` | Minutes, -720 to 840, added to capture time to give local time | 0 |
+| `first_day`, `last_day` | Local dates such as `2027-03-05`, both included | null: unbounded |
+| `weekdays` | One or more of `mon` to `sun` | All seven |
+| `start`, `end` | Local times, `00:00` to `23:59`; `end` is excluded | `00:00` |
+| `skip` | Up to 1,000 ranges of sequence numbers, written like gaps. They may overlap, be unordered, or name frames that haven't arrived | Empty |
+| `every` | Minutes, 0 to 1,440 | 0 |
+| `reach` | Frames, 0 to 100 | 3 |
+
+A stored frame **passes** if its own local date, weekday and time fit, and it isn't skipped. If `end` isn't after `start`, the hours run through midnight, so equal times mean all day.
+
+With `every` at 0, all passing frames are **listed**. Otherwise each local day is divided from midnight into slots of that length, and a passing frame is left out if the previous passing frame, by sequence number, is in the same slot of the same day. Listed frames go in sequence order, with `position` counting from 1.
+
+A listed frame's window is itself and up to `reach` listed frames on each side, stopping at a gap. Leaving a frame out makes no gap, and a missing number is a gap even if it's skipped. Its median and correction follow from that window as in the deflicker table.
+
+The project's page has a form for the cut, where ranges to skip are written as in `7, 120-180`. It also shows the listed count, the video's length at 25 frames a second, and a link to the CSV.
+
 ## Routes
 
 | Route | What it does |
@@ -59,7 +82,11 @@ A frame's **window** is the frame and up to three on each side, stopping at a ga
 | `GET /api/projects/NAME/frames/SEQUENCE` | Downloads a frame as it was uploaded |
 | `GET /api/projects/NAME/gaps` | Gives `frame_count`, `missing_count`, the range `received`, and all the `gaps`. A range is `{"first": 4, "last": 5}`, and includes both ends |
 | `GET /api/projects/NAME/deflicker` | Gives a page of `entries`, each with `sequence`, `captured_at`, `exposure`, `window`, `median` and `correction`. It takes `from` (a sequence number), `order` (`ascending` or `descending`) and `limit` (1,000 by default, and 10,000 at most). Pass `next` as `from` until it's null |
-| `GET /api/projects/NAME/events` | Sends the server-sent event `changed` at once, and again when frames arrive |
+| `GET /api/projects/NAME/cut` | Gives the whole cut |
+| `PUT /api/projects/NAME/cut` | Replaces it, with defaults for omitted fields, and replies with it. Any other field or value, including backward dates or ranges, gets 400 with a `field` such as `last_day` or `skip[2].first` |
+| `GET /api/projects/NAME/render` | Gives the `count` of all listed frames, a page of `entries`, and `next`. An entry is like the table's, plus `position`, and its `window` gives sequence numbers. `from` (1 by default) and `next` are positions, and `limit` is as in the table |
+| `GET /api/projects/NAME/render.csv` | Downloads the whole list as it stood at one moment, unrounded, under the heading `position,sequence,captured_at,exposure,median,correction` |
+| `GET /api/projects/NAME/events` | Sends the server-sent event `changed` at once, and again when frames arrive or a different cut is saved |
 | `GET /healthz` | Says whether the service is up |
 
 A refusal is `{"error": CODE, "message": …}`, and a GET of any other address under /api gets 404 `not_found`. A frame may be 256 MiB, a project may have 1,000,000 frames and 16 TiB, and there may be 1,000 projects. Memory may run out first, since all projects share it: a million frames need about 1 GB.
@@ -69,22 +96,28 @@ A refusal is `{"error": CODE, "message": …}`, and a GET of any other address u
 These are proved for any stored frames, taking the store's library on trust:
 - The gaps are exactly the numbers missing between a project's lowest and highest frame, in order and merged into ranges.
 - `frame_count` is the number of the project's frames, in its gaps and in the list of projects, which has every project. `missing_count` is how many numbers its gaps have. Together they count each number from the lowest frame to the highest once.
-- A frame's window is just the frames of its own unbroken run that are at most three away, and its median is the median of their exposures. Nothing across a gap, or in another project, changes its median or its correction. Working them out for a stored frame never panics.
+- In the deflicker table, a frame's window is just the frames of its own unbroken run that are at most three away, and its median is the median of their exposures. Nothing across a gap, or in another project, changes its median or its correction. Working them out for a stored frame never panics.
 - A frame's exposure plus its correction is its median, so a frame that equals its median gets no correction. A run of steady exposure gets none at all.
 - Each entry of the table has its own frame's capture time, exposure, window, median and correction. The exposure, the median and the correction are within a billionth of a stop of the exact values, and the correction is 0 just when the exposure equals the median.
 - A page of the table has just the stored frames from `from` up to `next`, once each and in the order that was asked for. It has no more than `limit`, only the last page is short, and `next` is a stored frame.
+- The render list has just the frames that the cut chooses, once each, in sequence order, at positions from 1 to `count` with no holes. A page has just the positions that were asked for, and `next` is the following one if there is one. Each batch of the CSV has the same, and ends where the next begins.
+- A listed frame's window is just the listed frames of its own unbroken run that are at most `reach` positions away, and its median is the median of their exposures. Its entry has its own capture time and exposure, and its correction is the median minus that exposure, which is 0 just when they're equal. If a run's listed frames have one exposure, none is corrected.
+- With the default cut, every stored frame is listed, with the deflicker table's window, median and correction.
+- The step that saves a cut refuses it just when its dates are backward, and then changes nothing. Otherwise it makes that the project's cut, and changes no frame and no other project's cut.
 - A header is accepted just when it follows the format, its sequence number and capture time are those in its bytes, and reading it never panics. Decoding the 16-bit float, and telling whether it's finite, is only tested, though for all 65,536 of them.
 - An upload saves only the header that it read, under the project in its address, writes its receipt only once it has added that frame with its file, and replies only after the store has saved the file.
 - The step that saves a frame refuses it just when its number is already stored, and then changes nothing. No route replaces or removes a stored frame's record, which is also checked on every change.
 - The store is opened with limits of 1,000,000 frames and 16 TiB for each project, and none on all projects' bytes together.
 
-The proofs stop at the functions that build the gaps, a page and the list of projects. Reading a request's address and query, passing them to those functions and writing the JSON are only tested, partly by comparing the server with a plain list of frames over generated uploads (src/model.tests).
+The proofs stop at the functions that build the gaps, a page, a batch of the CSV and the list of projects. Reading a request's address, query and cut, refusing a cut's other bad values, passing them to those functions and writing the JSON are only tested, partly by comparing the server with a plain list of frames over generated uploads and cuts (src/model.tests). That working out the render list never panics is only tested too.
 
 The limits on frames, bytes and projects are checked on every change as the server runs. Their refusals are only tested, as is that one leaves the frames, the gaps and the table as they were (src/limits.tests). Those tests have the real limit of 1,000 projects, but room for just three frames and 1,000 bytes in each. `FRAMES=1000000` makes test/shoot.py fill a real project, which takes about 8 minutes. Nothing has tried 16 TiB.
 
 These are only tested too:
 - That converting to stops rounds nothing at all.
 - That a frame's bytes come back unchanged, that an acknowledged frame survives racing uploads, crashes, power failures and disk faults, and that a failed upload leaves no frame, in simulation. Its file is removed too, at the latest when the server starts after saving something else, except after some power failures (NOTES.md).
+- That a saved cut survives crashes, power failures and disk faults, in simulation.
+- That the CSV has every batch, with its numbers unrounded, and stays at one moment while a frame and a cut arrive.
 - That everything can still be read once frames have filled the server's memory (slow/full_memory.py, which is run by hand).
 - The events and the page, in a simulated browser.
-- The built program, against Python's own floats and median, with the largest frame, one that's a byte larger, and a kill (test/shoot.py).
+- The built program, against Python's own floats, calendar and median, with the largest frame, one that's a byte larger, a cut with 1,000 ranges and a reach of 100, and a kill (test/shoot.py).
