@@ -17,6 +17,9 @@ None.
 11. The cut never changes my stored frames, my gaps or my deflicker table.
 12. Once I'm told that a cut is saved, it survives a crash. A cut that's refused changes nothing.
 13. The CSV is the whole list as it stood at one moment.
+14. With `full_windows` true, a window is short only when its unbroken run has no further listed frame to take, and it never has more than twice `reach` plus one frames.
+15. With `full_windows` false, a window is its frame and up to `reach` listed frames on each side, stopping at a gap.
+16. A frame has the same median and correction on whichever page I read it, and in the CSV.
 
 ## Other rules
 - Nothing can be deleted.
@@ -28,6 +31,8 @@ None.
 - A frame that's too large gets 413. A full project gets 507 `too_many_files` for its count of frames, or 403 `over_quota` for its bytes, but a repeat still gets 409. One project too many gets 409 `conflict`. A full disk gets 507 too, and so does full memory. Then the frames, the gaps and the table can still be read, though a reply of more than about 1% of the memory, such as a very long page, may get 503.
 - A cut comes back as it was sent: its weekdays and ranges aren't sorted or merged, and a repeat among them is allowed. Saving the very same cut again sends no `changed`. Of two cuts that are saved at once, the later replaces the earlier whole. A body of over 1 MiB gets 413.
 - The render list is always worked out from the frames and the cut stored now, so a late frame or a new cut can move positions between one page and the next. Only the CSV is from one moment.
+- A full window never crosses a gap (rules 2 and 9). One that a gap cuts short makes up the difference from its other side, just as at the ends of the video.
+- A cut that was saved before there was a `full_windows` has it false.
 - The CSV's lines end in LF, and a tiny number has an exponent, as in `5.960464477539063e-8`.
 - The list of projects is read when it opens or its tab comes back, and after each Add, even one that fails. A read that fails is tried again each second. Its counts don't follow frames as they arrive.
 - A project's page reads again at most once a second, or at once after it saves a cut, and rests while its tab is hidden. It shows the table newest first, 50 frames at a time and to three decimal places, and the last 100 gaps until it's asked for more. The API's numbers aren't rounded.
