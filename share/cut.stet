@@ -50,6 +50,7 @@ pub data Cut {
   skip: SkipRanges = [],
   every: Every = 0,
   reach: Reach = 3,
+  full_windows: Bool = false,
 }
 
 pub Cut is Json { writes_null = true }

@@ -10,7 +10,7 @@ fn get_cut(project: Str = "tower") -> scenarios.Reply {
 
 const default_cut = `{"utc_offset":0,"first_day":null,"last_day":null,`
   + `"weekdays":["mon","tue","wed","thu","fri","sat","sun"],`
-  + `"start":"00:00","end":"00:00","skip":[],"every":0,"reach":3}`
+  + `"start":"00:00","end":"00:00","skip":[],"every":0,"reach":3,"full_windows":false}`
 
 test "a cut comes back as it was sent, even after a power failure, until it's replaced whole" {
   with_tower(() => {
@@ -19,7 +19,8 @@ test "a cut comes back as it was sent, even after a power failure, until it's re
 
     whole = `{"utc_offset":-720,"first_day":"2027-03-05","last_day":"2027-03-05",`
       + `"weekdays":["sun","mon","sun"],"start":"23:59","end":"06:05",`
-      + `"skip":[{"first":9,"last":4294967295},{"first":0,"last":9}],"every":1440,"reach":100}`
+      + `"skip":[{"first":9,"last":4294967295},{"first":0,"last":9}],"every":1440,"reach":100,`
+      + `"full_windows":true}`
     reply = put_cut("tower", whole)
     expect reply.status() == 200 and reply.body == whole
 
@@ -57,6 +58,10 @@ test "a bad cut gets 400 naming its field, and changes nothing" {
       (`{"reach": "5"}`, "reach"),
       (`{"reach": null}`, "reach"),
       (`{"raech": 5}`, "raech"),
+      (`{"full_windows": "yes"}`, "full_windows"),
+      (`{"full_windows": "true"}`, "full_windows"),
+      (`{"full_windows": 1}`, "full_windows"),
+      (`{"full_windows": null}`, "full_windows"),
       (`{"utc_offset": -721}`, "utc_offset"),
       (`{"utc_offset": 841}`, "utc_offset"),
       (`{"every": -1}`, "every"),
@@ -96,7 +101,7 @@ test "a listener hears of each different cut in its project, and of no other" {
     events = anonymous().stream("/api/projects/tower/events")
     expect events.read_for(2s).size == 1
 
-    for cut in [working_cut(), default_cut] {
+    for cut in [working_cut(), default_cut, `{"full_windows": true}`, default_cut] {
       save_cut(cut)
       expect events.next(100ms).header("event") == "changed"
     }

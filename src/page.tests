@@ -290,7 +290,8 @@ test "the form saves every field of the cut, and shows them again" {
     expect saved_cut()
       == `{"utc_offset":-30,"first_day":"2027-03-05","last_day":"2027-03-09",`
         + `"weekdays":["mon","wed","thu","fri","sun"],"start":"06:30","end":"17:05",`
-        + `"skip":[{"first":9,"last":9},{"first":2,"last":3}],"every":15,"reach":7}`
+        + `"skip":[{"first":9,"last":9},{"first":2,"last":3}],"every":15,"reach":7,`
+        + `"full_windows":false}`
     expect shows_video(tab, "4 frames", "0.16")
     for _ in 0..2 {
       expect cut_fields(tab) == typed and ticked_days(tab) == "mon wed thu fri sun"

@@ -125,6 +125,7 @@ def plan_cut(rng, runs):
         "skip": [{"first": first, "last": first + rng.randrange(6)} for first in firsts],
         "every": 1,
         "reach": 100,
+        "full_windows": False,
     }
 
 
