@@ -46,6 +46,7 @@ data DrawnCut {
   skip: (Number, Number, Number, Number)?,
   every: Every?,
   reach: ShortReach,
+  full_windows: Bool,
 }
 
 type Step = upload(Shot) | upload_without_pixels(Shot) | save_cut(Site, DrawnCut) | lose_power
@@ -78,6 +79,7 @@ fn DrawnCut.cut(self) -> Cut {
     skip,
     every: @every else 0,
     reach: @reach,
+    full_windows: @full_windows,
   }
 }
 
@@ -160,6 +162,16 @@ fn shares_slot(a: Shot, b: Shot, cut: Cut) -> Bool {
   cut.every > 0 and a_date == b_date and a_minute / cut.every == b_minute / cut.every
 }
 
+// A full window takes the nearest frame that's left, one at a time, until it has enough.
+fn plain_window(run: [Shot], at: Int, cut: Cut) -> List<Shot> {
+  var first = max(at - cut.reach, 0), end = min(at + cut.reach + 1, run.size)
+  while cut.full_windows and end - first < min(2 * cut.reach + 1, run.size) {
+    if first > 0 { first -= 1 } else { end += 1 }
+  }
+
+  copy run[first..end]
+}
+
 fn plain_list(shots: [Shot], cut: Cut) -> List<api.RenderEntry> {
   passing = shots.sorted_by(it => it.sequence).filter(shot => passes(shot, cut))
   var listed = List<Shot>()
@@ -171,7 +183,7 @@ fn plain_list(shots: [Shot], cut: Cut) -> List<api.RenderEntry> {
   for whole_run in runs_of(shots) {
     run = whole_run.filter(shot => listed.has(shot))
     for at, shot in run {
-      near = run[max(at - cut.reach, 0)..min(at + cut.reach + 1, run.size)]
+      near = plain_window(run, at, cut)
       entries.push(api.RenderEntry {
         position: entries.size + 1,
         sequence: shot.sequence,

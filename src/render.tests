@@ -1,7 +1,7 @@
 import json
 import net
 import server/scenarios { Reply, anonymous, kill, start }
-import ./helpers { save_cut, shoot, shoot_at, with_long_weekend, with_tower, working_cut }
+import ./helpers { put_cut, save_cut, shoot, shoot_at, with_long_weekend, with_tower, working_cut }
 
 with scenarios
 
@@ -134,6 +134,98 @@ test "a wide enough reach evens out a passing cloud" {
 
     save_cut(`{"reach": 5}`)
     expect corrections() == List.filled_by(30, i => if 12 <= i <= 16 { 2.0 } else { 0.0 })
+  })
+}
+
+const seven_frames: List<F64> = [4.0, 9.0, 7.0, 10.0, 6.0, 8.0, 12.0]
+
+test "a full window makes up a short side from the other, and follows a frame that arrives" {
+  with_tower(() => {
+    shoot(1, seven_frames)
+    expect put_cut("tower", `{"reach": 2}`).body.ends_with(`"full_windows":false}`)
+    expect corrections() == [3.0, -1.0, 0.0, -2.0, 2.0, 1.0, -4.0]
+
+    save_cut(`{"reach": 2, "full_windows": true}`)
+    for _ in 0..2 {
+      expect corrections() == [3.0, -2.0, 0.0, -2.0, 2.0, 0.0, -4.0]
+      expect windows() == [(1, 5), (1, 5), (1, 5), (2, 6), (3, 7), (3, 7), (3, 7)]
+      expect read_page("from=7&limit=1").entries.map(it => (it.sequence, it.window, it.median))
+        == [(7, api.Span { first: 3, last: 7 }, 8.0)]
+
+      kill()
+      start([])
+    }
+
+    shoot(8, [5.0])
+    expect windows()[5..] == [(4, 8), (4, 8), (4, 8)] and corrections()[5..] == [0.0, -4.0, 3.0]
+  })
+}
+
+test "a full window takes only listed frames" {
+  with_tower(() => {
+    shoot(1, seven_frames)
+    skip = `[{"first": 2, "last": 2}, {"first": 7, "last": 7}]`
+    save_cut(`{"reach": 1, "full_windows": true, "skip": ` + skip + "}")
+    expect sequences() == [1, 3, 4, 5, 6]
+    expect windows() == [(1, 4), (1, 4), (3, 5), (4, 6), (4, 6)]
+    expect corrections() == [3.0, 0.0, -3.0, 2.0, 0.0]
+  })
+}
+
+test "a window that can't be filled takes all that it can, and one with no reach takes nothing" {
+  with_tower(() => {
+    shoot(1, seven_frames)
+    save_cut(`{"reach": 5, "full_windows": true, "skip": [{"first": 7, "last": 7}]}`)
+    expect windows() == List.filled(6, (1, 6)) and medians() == List.filled(6, 7.5)
+
+    save_cut(`{"reach": 0, "full_windows": true}`)
+    expect windows() == List.filled_by(7, i => (i + 1, i + 1))
+    expect corrections() == List.filled(7, 0.0)
+  })
+}
+
+test "a full window stops at a gap, even a skipped one, and makes up for it from its own run" {
+  with_tower(() => {
+    shoot(1, [4.0, 9.0, 7.0, 10.0])
+    shoot(6, [1.0, 2.0])
+    shoot(9, [6.0, 8.0, 12.0, 5.0])
+    deflicker_table = get("tower/deflicker").body
+    save_cut(`{"reach": 1, "full_windows": true, "skip": [{"first": 5, "last": 5}]}`)
+    expect windows()
+      == [(1, 3), (1, 3), (2, 4), (2, 4), (6, 7), (6, 7), (9, 11), (9, 11), (10, 12), (10, 12)]
+    expect medians() == [7.0, 7.0, 9.0, 9.0, 1.5, 1.5, 8.0, 8.0, 8.0, 8.0]
+    expect get("tower/deflicker").body == deflicker_table
+  })
+}
+
+test "full windows even out a cloud over the first frames" {
+  with_tower(() => {
+    shoot(1, List.filled(5, 8.0) + List.filled(25, 10.0))
+    save_cut(`{"reach": 5}`)
+    expect corrections() == List.filled_by(30, i => if i == 4 { 1.0 } else { 0.0 })
+
+    save_cut(`{"reach": 5, "full_windows": true}`)
+    expect corrections() == List.filled(5, 2.0) + List.filled(25, 0.0)
+  })
+}
+
+test "the widest full windows are the same on a short last page and in the CSV" {
+  set_time_limit(120s)
+  with_tower(() => {
+    shoot(1, List.filled_by(1_002, i => F64(i + 1)))
+    save_cut(`{"reach": 100, "full_windows": true}`)
+    whole = read_page("limit=10000").entries
+    found = whole.map(it => (it.window.first, it.window.last, it.median))
+    expect found[..101] == List.filled(101, (1, 201, 101.0))
+    expect found[901..] == List.filled(101, (802, 1_002, 902.0))
+    expect read_page("limit=1").entries == whole[..1]
+
+    last_page = read_page("from=1001").entries
+    expect last_page == whole[1_000..] and last_page.map(it => it.correction) == [-99.0, -100.0]
+    expect get("tower/render.csv").body.lines()[1_001..] == [
+      "1001,1001,2027-01-16T00:41:00.000Z,1001,902,-99",
+      "1002,1002,2027-01-16T00:42:00.000Z,1002,902,-100",
+    ]
   })
 }
 

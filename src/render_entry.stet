@@ -1,6 +1,6 @@
 // Works out a listed frame's window, median and correction from the listed frames around it.
 import ../share/api { RenderEntry, Span }
-import ../share/cut { Cut, Reach }
+import ../share/cut { Cut }
 import ./deflicker { Adjustment, in_same_run, is_median, stored_exposure }
 import ./exposure { Exposure, to_stops }
 import ./listing { are_listed_from, is_listed, list_size, Listed, position_of }
@@ -81,14 +81,14 @@ pub spec fn is_accurate(entry: RenderEntry, frames: Frames, project: Str, cut: C
     }
 }
 
-pub fn entry(listed: [Listed], reach: Reach, at: Int) -> RenderEntry {
+pub fn entry(listed: [Listed], cut: Cut, at: Int) -> RenderEntry {
   require 0 <= at < listed.size
   claim result.exposure == to_stops(listed[at].exposure)
-  claim shows(result, adjustment(listed, reach, at))
+  claim shows(result, adjustment(listed, cut, at))
   claim (result.correction == 0.0) == (result.exposure == result.median)
 
   frame = listed[at]
-  adjusted = adjustment(listed, reach, at)
+  adjusted = adjustment(listed, cut, at)
   proof exposure.sum_survives_conversion(frame.exposure, adjusted.correction, adjusted.median)
   RenderEntry {
     position: frame.position,
@@ -101,17 +101,33 @@ pub fn entry(listed: [Listed], reach: Reach, at: Int) -> RenderEntry {
   }
 }
 
-fn adjustment(listed: [Listed], reach: Reach, at: Int) -> Adjustment {
+fn adjustment(listed: [Listed], cut: Cut, at: Int) -> Adjustment {
   require 0 <= at < listed.size
 
-  (first, last) = window_around(listed, reach, at)
+  (first, last) = window_around(listed, cut, at)
   median = deflicker.median_of(listed[first..last + 1].map(near => near.exposure))
   window = Span { first: listed[first].sequence, last: listed[last].sequence }
   Adjustment { window, median, correction: median - listed[at].exposure }
 }
 
+// The most listed frames that a window can have on one side of its own frame.
+pub fn widest_side(cut: Cut) -> Size {
+  if cut.full_windows { 2 * cut.reach } else { cut.reach }
+}
+
 // Returns where in `listed` the window's first and last frames are.
-fn window_around(listed: [Listed], reach: Reach, at: Int) -> (Int, Int) {
+fn window_around(listed: [Listed], cut: Cut, at: Int) -> (Int, Int) {
+  require 0 <= at < listed.size
+
+  // Each side may have `reach` frames, and as many more as the other side lacks.
+  (first, last) = run_around(listed, widest_side(cut), at)
+  lacking_before = max(cut.reach - (at - first), 0)
+  lacking_after = max(cut.reach - (last - at), 0)
+  (max(first, at - cut.reach - lacking_after), min(last, at + cut.reach + lacking_before))
+}
+
+// Returns where in `listed` this frame's run begins and ends, looking only `reach` frames each way.
+fn run_around(listed: [Listed], reach: Size, at: Int) -> (Int, Int) {
   require 0 <= at < listed.size
   claim never panics
   claim terminates
@@ -129,21 +145,21 @@ fn window_around(listed: [Listed], reach: Reach, at: Int) -> (Int, Int) {
   (first, last)
 }
 
-// Whether `listed` is a stretch of the list that has every frame within reach of the one `at`.
+// Whether `listed` is a stretch of the list that has every frame that the one `at` may need.
 pub spec fn surrounds(listed: [Listed], at: Int, frames: Frames, project: Str, cut: Cut) -> Bool {
   0 <= at < listed.size
     and are_listed_from(listed, listed[0].position, frames, project, cut)
-    and (at >= cut.reach or listed[0].position == 1)
-    and (at + cut.reach < listed.size
+    and (at >= widest_side(cut) or listed[0].position == 1)
+    and (at + widest_side(cut) < listed.size
       or listed[0].position + listed.size - 1 == list_size(frames, project, cut))
 }
 
 pub proof fn entry_is_accurate(listed: [Listed], at: Int, frames: Frames, project: Str, cut: Cut) {
   require surrounds(listed, at, frames, project, cut)
-  claim is_accurate(entry(listed, cut.reach, at), frames, project, cut)
+  claim is_accurate(entry(listed, cut, at), frames, project, cut)
 
-  (first, last) = window_around(listed, cut.reach, at)
-  adjusted = adjustment(listed, cut.reach, at)
+  (first, last) = window_around(listed, cut, at)
+  adjusted = adjustment(listed, cut, at)
   prove every n: Int {
     if is_listed(frames, project, cut, n) {
       (listed[first].sequence <= n <= listed[last].sequence)

@@ -2,7 +2,7 @@
 import ../share/api { RenderEntry }
 import ../share/cut { Cut }
 import ./listing { list_size, Listed, Stretch }
-import ./render_entry { is_accurate }
+import ./render_entry { is_accurate, widest_side }
 import ./reports { PageSize }
 import ./state { Frames }
 
@@ -47,7 +47,7 @@ pub data Bookmark { from: Position = 1, resume_after: Listed? = none }
 
 pub spec fn Bookmark.suits(self, frames: Frames, project: Str, cut: Cut) -> Bool {
   if @resume_after is some(known) {
-    known.is_accurate(frames, project, cut) and known.position < @from - cut.reach
+    known.is_accurate(frames, project, cut) and known.position < @from - widest_side(cut)
   }
 }
 
@@ -87,9 +87,10 @@ fn read_part(
   claim result.next.from == start.from + result.entries.size
   claim result.next.suits(frames, project, cut)
 
-  // The entries' windows need up to `reach` more frames on each side.
-  lead = min(cut.reach, start.from - 1)
-  (first, size) = (start.from - lead, lead + limit + cut.reach)
+  // The entries' windows need up to this many more frames on each side.
+  margin = widest_side(cut)
+  lead = min(margin, start.from - 1)
+  (first, size) = (start.from - lead, lead + limit + margin)
   Stretch { listed, count } =
     listing.stretch(frames, project, cut, start.resume_after, first, size, stop)
 
@@ -101,9 +102,9 @@ fn read_part(
     }
 
     proof render_entry.entry_is_accurate(listed, at, frames, project, cut)
-    entries.push(render_entry.entry(listed, cut.reach, at))
+    entries.push(render_entry.entry(listed, cut, at))
   }
 
-  resume_after = listed.get(lead + entries.size - cut.reach - 1)
+  resume_after = listed.get(lead + entries.size - margin - 1)
   Part { next: Bookmark { from: start.from + entries.size, resume_after }, entries, count }
 }

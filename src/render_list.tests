@@ -16,7 +16,7 @@ fn long_shoot(count: Int) -> Frames {
 test "the batches make up the whole list, wherever they cut its windows and its slots" {
   (count, minutes) = each((999, 0), (1_000, 0), (1_001, 0), (2_050, 0), (6_500, 1))
   frames = long_shoot(count)
-  cut = Cut { every: minutes, reach: each(0, 3, 100) }
+  cut = Cut { every: minutes, reach: each(0, 3, 100), full_windows: each(false, true) }
 
   var found = List<RenderEntry>(), start = Bookmark {}
   loop {
