@@ -36,4 +36,4 @@ None.
 - The CSV's lines end in LF, and a tiny number has an exponent, as in `5.960464477539063e-8`.
 - The list of projects is read when it opens or its tab comes back, and after each Add, even one that fails. A read that fails is tried again each second. Its counts don't follow frames as they arrive.
 - A project's page reads again at most once a second, or at once after it saves a cut, and rests while its tab is hidden. It shows the table newest first, 50 frames at a time and to three decimal places, and the last 100 gaps until it's asked for more. The API's numbers aren't rounded.
-- In the cut's form, a field that I've changed keeps what I typed until I save. The other fields follow a cut that's saved elsewhere, and Save sends all that the form shows.
+- In the cut's form, a field that I've changed keeps what I typed until I save, or until a cut with that same value is saved elsewhere. The other fields follow a cut that's saved elsewhere, and Save sends all that the form shows.

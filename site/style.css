@@ -43,7 +43,7 @@ label input { margin-left: 0.5rem; }
 .cut fieldset { margin: 0; padding: 0; border: 0; }
 .cut legend { padding: 0; }
 .cut fieldset label { display: inline-block; margin-right: 1rem; text-transform: capitalize; }
-.cut fieldset input { margin: 0 0.3rem 0 0; }
+.cut input[type="checkbox"] { display: inline-block; width: auto; margin: 0 0.3rem 0 0; }
 .cut p { align-self: center; margin: 0; font-size: 0.875rem; }
 .cut .field-error { display: block; }
 

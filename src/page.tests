@@ -3,8 +3,8 @@ import test_tabs { BrowserTab, css, open_tab }
 import server/scenarios { anonymous, becomes_true, kill, start, wait }
 import ../share/cut { Weekday }
 import ./helpers {
-  create_project, frame, save_cut, send_frame, shoot, shoot_at, with_long_weekend, with_server,
-  with_tower, working_cut,
+  create_project, frame, put_cut, save_cut, send_frame, shoot, shoot_at, with_long_weekend,
+  with_server, with_tower, working_cut,
 }
 
 with scenarios, test_tabs
@@ -285,16 +285,17 @@ test "the form saves every field of the cut, and shows them again" {
 
     typed: List<Text> = ["-30", "2027-03-05", "2027-03-09", "06:30", "17:05", "9, 2-3", "15", "7"]
     for i, label in cut_labels { tab.type(label, typed[i]) }
-    for day in ["tue", "sat"] { tab.click(day) }
+    for box in ["tue", "sat", "Full windows"] { tab.click(box) }
     tab.click("Save the cut")
     expect saved_cut()
       == `{"utc_offset":-30,"first_day":"2027-03-05","last_day":"2027-03-09",`
         + `"weekdays":["mon","wed","thu","fri","sun"],"start":"06:30","end":"17:05",`
         + `"skip":[{"first":9,"last":9},{"first":2,"last":3}],"every":15,"reach":7,`
-        + `"full_windows":false}`
+        + `"full_windows":true}`
     expect shows_video(tab, "4 frames", "0.16")
     for _ in 0..2 {
       expect cut_fields(tab) == typed and ticked_days(tab) == "mon wed thu fri sun"
+      expect tab.is_checked("Full windows")
       tab.reload()
     }
 
@@ -353,6 +354,56 @@ test "the form follows a cut that's saved elsewhere, but nothing wipes what's be
     expect saved_cut().contains(`"end":"18:30"`) and saved_cut().contains(`"reach":9`)
     save_cut(working_cut())
     expect shows_video(tab, "7 frames", "0.28") and tab.value("End time") == "17:00"
+  })
+}
+
+test "the box for full windows stays ticked until it's saved, and then follows the cut again" {
+  with_tower(() => {
+    shoot(1, [4.0, 9.0, 7.0, 10.0, 6.0, 8.0, 12.0])
+    tab = open_tab("/projects/tower")
+    expect not tab.is_checked("Full windows")
+    tab.click("Full windows")
+    shoot(8, [5.0])
+    expect shows_video(tab, "8 frames", "0.32") and tab.is_checked("Full windows")
+    expect saved_cut().contains(`"full_windows":false`)
+
+    tab.click("Save the cut")
+    saved = saved_cut()
+    expect saved.contains(`"full_windows":true`)
+    for bad in [`"yes"`, "1", "null"] {
+      reply = put_cut("tower", "\{\"full_windows\": {bad}}")
+      expect reply.status() == 400 and reply.text_at("field") == "full_windows"
+      expect saved_cut() == saved
+    }
+
+    wait(5s)
+    expect tab.is_checked("Full windows")
+    save_cut(`{}`)
+    expect becomes_true(3s, () => not tab.is_checked("Full windows"))
+  })
+}
+
+test "the box for full windows follows a cut that's saved elsewhere, until it's cleared by hand" {
+  with_tower(() => {
+    tab = open_tab("/projects/tower")
+    tab.type("Reach (frames)", "9")
+    save_cut(`{"full_windows": true}`)
+    expect becomes_true(3s, () => tab.is_checked("Full windows"))
+    tab.click("Save the cut")
+    expect saved_cut().contains(`"reach":9,"full_windows":true`) and tab.is_visible("Saved.")
+
+    tab.click("Full windows")
+    expect not tab.is_visible("Saved.")
+    save_cut(`{"every": 5, "full_windows": true}`)
+    expect becomes_true(3s, () => tab.value("Every (minutes)") == "5")
+    expect not tab.is_checked("Full windows")
+
+    // As with any field, it follows again once the saved cut has the same value, whoever saved it.
+    if each(true, false) { tab.click("Save the cut") } else { save_cut(`{"every": 5}`) }
+    wait(3s)
+    expect saved_cut().contains(`"every":5,"reach":3,"full_windows":false`)
+    save_cut(`{"full_windows": true}`)
+    expect becomes_true(3s, () => tab.is_checked("Full windows"))
   })
 }
 

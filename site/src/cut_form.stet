@@ -18,6 +18,7 @@ data Fields {
   skip: Text,
   every: Every,
   reach: Reach,
+  full_windows: Bool,
 }
 
 fn Fields.to_cut(self) -> Cut {
@@ -34,6 +35,7 @@ fn Fields.to_cut(self) -> Cut {
     skip,
     every: @every,
     reach: @reach,
+    full_windows: @full_windows,
   }
 }
 
@@ -95,6 +97,12 @@ pub view CutForm(project: Str, saved: Cut, on.saved: Cut) {
       <label>"Reach (frames)" <input name="reach" inputmode="numeric" value={saved.reach}/></label>
     </div>
     <p class="quiet">"Every 0 keeps all frames. A median reaches this far on each side."</p>
+    <div class="wide">
+      <label>
+        <input name="full_windows" type="checkbox" checked={saved.full_windows}/>
+        "Full windows"
+      </label>
+    </div>
     <div class="wide">
       <label>
         "Skip frames"
