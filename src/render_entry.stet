@@ -6,7 +6,7 @@ import ./exposure { Exposure, to_stops }
 import ./listing { are_listed_from, is_listed, list_size, Listed, position_of }
 import ./state { Frames }
 
-// Whether frame `n` counts toward the median of frame `sequence`.
+// Whether frame `n` is within reach of frame `sequence`, with no gap between them.
 spec fn is_near(frames: Frames, project: Str, cut: Cut, sequence: Int, n: Int) -> Bool {
   distance = position_of(frames, project, cut, n) - position_of(frames, project, cut, sequence)
   -cut.reach <= distance <= cut.reach and in_same_run(frames, project, n, sequence)
@@ -35,14 +35,40 @@ pub spec fn are_exposures_in(
     }
 }
 
-// Whether the window begins and ends at listed frames, and has just those that are near enough.
+// Whether the window has just the listed frames that are near enough.
+spec fn is_plain(window: Span, sequence: Int, frames: Frames, project: Str, cut: Cut) -> Bool {
+  every n: Int {
+    if is_listed(frames, project, cut, n) {
+      (window.first <= n <= window.last) == is_near(frames, project, cut, sequence, n)
+    }
+  }
+}
+
+// Whether the window is around its frame, with no gap and at most twice `reach` other frames. It
+// leaves out a listed frame of its run only if it has that many, and at least `reach` on that side.
+spec fn is_full(window: Span, sequence: Int, frames: Frames, project: Str, cut: Cut) -> Bool {
+  position = position_of(frames, project, cut, sequence)
+  before = position - position_of(frames, project, cut, window.first)
+  after = position_of(frames, project, cut, window.last) - position
+  window.first <= sequence <= window.last
+    and in_same_run(frames, project, window.first, window.last)
+    and before + after <= 2 * cut.reach
+    and every n: Int {
+      if is_listed(frames, project, cut, n) and in_same_run(frames, project, n, sequence) {
+        (if n < window.first { before + after == 2 * cut.reach and before >= cut.reach })
+          and if n > window.last { before + after == 2 * cut.reach and after >= cut.reach }
+      }
+    }
+}
+
+// Whether the window begins and ends at listed frames, and is of the kind that the cut asks for.
 pub spec fn is_window(window: Span, sequence: Int, frames: Frames, project: Str, cut: Cut) -> Bool {
   is_listed(frames, project, cut, window.first)
     and is_listed(frames, project, cut, window.last)
-    and every n: Int {
-      if is_listed(frames, project, cut, n) {
-        (window.first <= n <= window.last) == is_near(frames, project, cut, sequence, n)
-      }
+    and if cut.full_windows {
+      is_full(window, sequence, frames, project, cut)
+    } else {
+      is_plain(window, sequence, frames, project, cut)
     }
 }
 
@@ -118,6 +144,8 @@ pub fn widest_side(cut: Cut) -> Size {
 // Returns where in `listed` the window's first and last frames are.
 fn window_around(listed: [Listed], cut: Cut, at: Int) -> (Int, Int) {
   require 0 <= at < listed.size
+  claim never panics
+  claim terminates
 
   // Each side may have `reach` frames, and as many more as the other side lacks.
   (first, last) = run_around(listed, widest_side(cut), at)
@@ -160,16 +188,10 @@ pub proof fn entry_is_accurate(listed: [Listed], at: Int, frames: Frames, projec
 
   (first, last) = window_around(listed, cut, at)
   adjusted = adjustment(listed, cut, at)
-  prove every n: Int {
-    if is_listed(frames, project, cut, n) {
-      (listed[first].sequence <= n <= listed[last].sequence)
-        == is_near(frames, project, cut, listed[at].sequence, n)
-    }
-  } by {
-    if is_listed(frames, project, cut, n) {
-      locate(listed, n, first, frames, project, cut)
-      locate(listed, n, last, frames, project, cut)
-    }
+  if cut.full_windows {
+    window_is_full(listed, at, frames, project, cut)
+  } else {
+    window_is_plain(listed, at, frames, project, cut)
   }
 
   exposures = listed[first..last + 1].map(near => near.exposure)
@@ -192,6 +214,56 @@ pub proof fn entry_is_accurate(listed: [Listed], at: Int, frames: Frames, projec
 
   prove are_exposures_in(exposures, adjusted.window, frames, project, cut)
   prove is_right(adjusted, listed[at].sequence, frames, project, cut)
+}
+
+proof fn window_is_plain(listed: [Listed], at: Int, frames: Frames, project: Str, cut: Cut) {
+  require surrounds(listed, at, frames, project, cut), not cut.full_windows
+  claim is_plain(adjustment(listed, cut, at).window, listed[at].sequence, frames, project, cut)
+
+  (first, last) = window_around(listed, cut, at)
+  prove every n: Int {
+    if is_listed(frames, project, cut, n) {
+      (listed[first].sequence <= n <= listed[last].sequence)
+        == is_near(frames, project, cut, listed[at].sequence, n)
+    }
+  } by {
+    if is_listed(frames, project, cut, n) {
+      locate(listed, n, first, frames, project, cut)
+      locate(listed, n, last, frames, project, cut)
+    }
+  }
+}
+
+proof fn window_is_full(listed: [Listed], at: Int, frames: Frames, project: Str, cut: Cut) {
+  require surrounds(listed, at, frames, project, cut), cut.full_windows
+  claim is_full(adjustment(listed, cut, at).window, listed[at].sequence, frames, project, cut)
+
+  (run_first, run_last) = run_around(listed, widest_side(cut), at)
+  (first, last) = window_around(listed, cut, at)
+  locate(listed, listed[run_first].sequence, first, frames, project, cut)
+  locate(listed, listed[run_last].sequence, last, frames, project, cut)
+  locate(listed, listed[first].sequence, at, frames, project, cut)
+  locate(listed, listed[last].sequence, at, frames, project, cut)
+  prove in_same_run(frames, project, listed[first].sequence, listed[last].sequence)
+
+  // If the run goes on past the frames that were looked at, it has the farthest of those too.
+  (low, high) = (max(at - widest_side(cut), 0), min(at + widest_side(cut), listed.size - 1))
+  locate(listed, listed[low].sequence, at, frames, project, cut)
+  locate(listed, listed[high].sequence, at, frames, project, cut)
+  prove every n: Int {
+    if is_listed(frames, project, cut, n) and in_same_run(frames, project, n, listed[at].sequence) {
+      (if n < listed[first].sequence { run_first < first or run_first == at - 2 * cut.reach })
+        and if n > listed[last].sequence { run_last > last or run_last == at + 2 * cut.reach }
+    }
+  } by {
+    if is_listed(frames, project, cut, n) {
+      locate(listed, n, low, frames, project, cut)
+      locate(listed, n, first, frames, project, cut)
+      locate(listed, n, at, frames, project, cut)
+      locate(listed, n, last, frames, project, cut)
+      locate(listed, n, high, frames, project, cut)
+    }
+  }
 }
 
 // Any listed frame `n` is where its position says, in relation to the stretch and to its frame
