@@ -7,7 +7,7 @@ import ./listing { are_listed_from, is_listed, list_size, Listed, position_of }
 import ./state { Frames }
 
 // Whether frame `n` is within reach of frame `sequence`, with no gap between them.
-spec fn is_near(frames: Frames, project: Str, cut: Cut, sequence: Int, n: Int) -> Bool {
+pub spec fn is_near(frames: Frames, project: Str, cut: Cut, sequence: Int, n: Int) -> Bool {
   distance = position_of(frames, project, cut, n) - position_of(frames, project, cut, sequence)
   -cut.reach <= distance <= cut.reach and in_same_run(frames, project, n, sequence)
 }

@@ -1,0 +1,120 @@
+// Proves what follows for someone who reads the list, whichever kind of window its cut asks for.
+import ../share/api { RenderEntry, Span }
+import ../share/cut { Cut }
+import ./deflicker { in_same_run, is_median }
+import ./exposure { Exposure }
+import ./listing { is_listed, position_of }
+import ./render_entry { are_exposures_in, is_accurate, is_near, is_window }
+import ./state { Frames }
+
+// A window loses no frame that's within reach, and takes none from across a gap. It's never too
+// long, and a full one is short only if it has every listed frame of its run.
+pub proof fn window_has_the_right_frames(
+  entry: RenderEntry,
+  n: Int,
+  frames: Frames,
+  project: Str,
+  cut: Cut,
+) {
+  require is_accurate(entry, frames, project, cut), is_listed(frames, project, cut, n)
+
+  spec window = entry.window
+  spec is_inside = window.first <= n <= window.last
+  spec is_in_run = in_same_run(frames, project, n, entry.sequence)
+  spec size = position_of(frames, project, cut, window.last)
+    - position_of(frames, project, cut, window.first)
+    + 1
+  claim if is_near(frames, project, cut, entry.sequence, n) { is_inside }
+  claim if is_inside { is_in_run }
+  claim size <= 2 * cut.reach + 1
+  claim if cut.full_windows and size < 2 * cut.reach + 1 { is_inside == is_in_run }
+
+  listing.positions_follow_sequences(frames, project, cut, n, window.first)
+  listing.positions_follow_sequences(frames, project, cut, n, window.last)
+  listing.positions_follow_sequences(frames, project, cut, window.first, window.last)
+}
+
+// Every page and every batch of the CSV has only accurate entries, so they all agree on a frame.
+pub proof fn a_frame_has_one_entry(
+  a: RenderEntry,
+  b: RenderEntry,
+  frames: Frames,
+  project: Str,
+  cut: Cut,
+) {
+  require is_accurate(a, frames, project, cut), is_accurate(b, frames, project, cut)
+  require a.sequence == b.sequence
+  claim a.window == b.window and a.median == b.median and a.correction == b.correction
+
+  a_frame_has_one_window(a.window, b.window, a.sequence, frames, project, cut)
+  prove every xs: List<Exposure> {
+    every ys: List<Exposure> {
+      if are_exposures_in(xs, a.window, frames, project, cut)
+          and are_exposures_in(ys, a.window, frames, project, cut) {
+        xs == ys
+      }
+    }
+  } by {
+    if are_exposures_in(xs, a.window, frames, project, cut)
+        and are_exposures_in(ys, a.window, frames, project, cut) {
+      prove every i in 0..xs.size { xs[i] == ys[i] } by {
+        position_is_taken(
+          a.window.first,
+          a.window.last + 1,
+          position_of(frames, project, cut, a.window.first) + i,
+          frames,
+          project,
+          cut,
+        )
+      }
+    }
+  }
+
+  prove every exposures: List<Exposure> {
+    every x: Int {
+      every y: Int {
+        if is_median(x, exposures) and is_median(y, exposures) { x == y }
+      }
+    }
+  } by {
+    deflicker.there_is_one_median(exposures, x, y)
+  }
+}
+
+proof fn a_frame_has_one_window(
+  a: Span,
+  b: Span,
+  sequence: Int,
+  frames: Frames,
+  project: Str,
+  cut: Cut,
+) {
+  require is_window(a, sequence, frames, project, cut), is_window(b, sequence, frames, project, cut)
+  require is_listed(frames, project, cut, sequence)
+  claim a == b
+
+  listing.positions_follow_sequences(frames, project, cut, a.first, b.first)
+  listing.positions_follow_sequences(frames, project, cut, a.last, b.last)
+}
+
+// The list has no holes, so some frame from `start` up to `end` has each position between theirs.
+proof fn position_is_taken(
+  start: Int,
+  end: Int,
+  position: Int,
+  frames: Frames,
+  project: Str,
+  cut: Cut,
+) {
+  require 0 <= start <= end
+  require position_of(frames, project, cut, start)
+    <= position
+    < position_of(frames, project, cut, end)
+  claim any n in start..end {
+    is_listed(frames, project, cut, n) and position_of(frames, project, cut, n) == position
+  }
+
+  if position < position_of(frames, project, cut, end - 1) {
+    position_is_taken(start, end - 1, position, frames, project, cut)
+  }
+}
