@@ -125,7 +125,7 @@ def plan_cut(rng, runs):
         "skip": [{"first": first, "last": first + rng.randrange(6)} for first in firsts],
         "every": 1,
         "reach": 100,
-        "full_windows": False,
+        "full_windows": True,
     }
 
 
@@ -150,6 +150,9 @@ def plain_list(runs, cut):
 
         for at, (sequence, captured_at, stops) in enumerate(listed):
             window = listed[max(at - cut["reach"], 0) : at + cut["reach"] + 1]
+            if cut["full_windows"]:
+                nearest = sorted(range(len(listed)), key=lambda other: abs(other - at))
+                window = [listed[other] for other in nearest[: 2 * cut["reach"] + 1]]
             median = statistics.median(near for _, _, near in window)
             rows.append((len(rows) + 1, sequence, captured_at, stops, median, median - stops))
     return rows
@@ -215,8 +218,11 @@ def main():
         check_reports(runs)
         assert get_json("/api/projects/tower/cut") == cut
         check_list(runs)
-        save_cut({})
-        check_list(runs)
+
+        # Few runs are longer than the widest window, so the two kinds differ more at a short reach.
+        for other_cut in [{**cut, "full_windows": False}, {"full_windows": True}, {}]:
+            save_cut(other_cut)
+            check_list(runs)
         status, body = call("GET", "/api/projects/large/frames/1")
         assert status == 200 and hashlib.sha256(body).digest() == largest_hash
 
