@@ -28,6 +28,7 @@ pub proof fn entries_match_the_table(entry: RenderEntry, frames: Frames, project
   prove every n: Int {
     is_listed(frames, project, Cut {}, n) == is_stored(frames, project, n)
   } by {
+    // No other number is stored or listed.
     if 0 <= n <= max_sequence { every_frame_is_listed(frames, project, n) }
   }
 

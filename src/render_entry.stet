@@ -259,7 +259,6 @@ proof fn window_is_full(listed: [Listed], at: Int, frames: Frames, project: Str,
     if is_listed(frames, project, cut, n) {
       locate(listed, n, low, frames, project, cut)
       locate(listed, n, first, frames, project, cut)
-      locate(listed, n, at, frames, project, cut)
       locate(listed, n, last, frames, project, cut)
       locate(listed, n, high, frames, project, cut)
     }
