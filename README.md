@@ -63,12 +63,15 @@ A frame's **window** is the frame and up to three on each side, stopping at a ga
 | `skip` | Up to 1,000 ranges of sequence numbers, written like gaps. They may overlap, be unordered, or name frames that haven't arrived | Empty |
 | `every` | Minutes, 0 to 1,440 | 0 |
 | `reach` | Frames, 0 to 100 | 3 |
+| `full_windows` | `true` or `false` | `false` |
 
 A stored frame **passes** if its own local date, weekday and time fit, and it isn't skipped. If `end` isn't after `start`, the hours run through midnight, so equal times mean all day.
 
 With `every` at 0, all passing frames are **listed**. Otherwise each local day is divided from midnight into slots of that length, and a passing frame is left out if the previous passing frame, by sequence number, is in the same slot of the same day. Listed frames go in sequence order, with `position` counting from 1.
 
 A listed frame's window is itself and up to `reach` listed frames on each side, stopping at a gap. Leaving a frame out makes no gap, and a missing number is a gap even if it's skipped. Its median and correction follow from that window as in the deflicker table.
+
+With `full_windows` true, a window that comes up short on one side, at an end of the video or at a gap, makes up the difference from the other side, nearest listed frames first. So it has twice `reach` plus one frames, or all the listed frames of its unbroken run if there are fewer. It still never crosses a gap, and a window that's already full stays as it is.
 
 The project's page has a form for the cut, where ranges to skip are written as in `7, 120-180`. It also shows the listed count, the video's length at 25 frames a second, and a link to the CSV.
 
@@ -101,7 +104,9 @@ These are proved for any stored frames, taking the store's library on trust:
 - Each entry of the table has its own frame's capture time, exposure, window, median and correction. The exposure, the median and the correction are within a billionth of a stop of the exact values, and the correction is 0 just when the exposure equals the median.
 - A page of the table has just the stored frames from `from` up to `next`, once each and in the order that was asked for. It has no more than `limit`, only the last page is short, and `next` is a stored frame.
 - The render list has just the frames that the cut chooses, once each, in sequence order, at positions from 1 to `count` with no holes. A page has just the positions that were asked for, and `next` is the following one if there is one. Each batch of the CSV has the same, and ends where the next begins.
-- A listed frame's window is just the listed frames of its own unbroken run that are at most `reach` positions away, and its median is the median of their exposures. Its entry has its own capture time and exposure, and its correction is the median minus that exposure, which is 0 just when they're equal. If a run's listed frames have one exposure, none is corrected.
+- With `full_windows` false, a listed frame's window is just the listed frames of its own unbroken run that are at most `reach` positions away. With it true, the window has those and the nearest others of that run, up to twice `reach` plus one in all, and is short only if it has every listed frame of the run.
+- For the same frames and cut, a frame has the same window, median and correction on every page of the list and in the CSV's batches.
+- A listed frame's median is the median of the exposures of its window's listed frames. Its entry has its own capture time and exposure, and its correction is the median minus that exposure, which is 0 just when they're equal. If a run's listed frames have one exposure, none is corrected.
 - With the default cut, every stored frame is listed, with the deflicker table's window, median and correction.
 - The step that saves a cut refuses it just when its dates are backward, and then changes nothing. Otherwise it makes that the project's cut, and changes no frame and no other project's cut.
 - A header is accepted just when it follows the format, its sequence number and capture time are those in its bytes, and reading it never panics. Decoding the 16-bit float, and telling whether it's finite, is only tested, though for all 65,536 of them.
@@ -120,4 +125,4 @@ These are only tested too:
 - That the CSV has every batch, with its numbers unrounded, and stays at one moment while a frame and a cut arrive.
 - That everything can still be read once frames have filled the server's memory (slow/full_memory.py, which is run by hand).
 - The events and the page, in a simulated browser.
-- The built program, against Python's own floats, calendar and median, with the largest frame, one that's a byte larger, a cut with 1,000 ranges and a reach of 100, and a kill (test/shoot.py).
+- The built program, against Python's own floats, calendar and median, with the largest frame, one that's a byte larger, a cut with 1,000 ranges and a reach of 100, both kinds of window, and a kill (test/shoot.py).
