@@ -96,25 +96,39 @@ A refusal is `{"error": CODE, "message": …}`, and a GET of any other address u
 
 ## What's proved, and what's tested
 
-These are proved for any stored frames, taking the store's library on trust:
-- The gaps are exactly the numbers missing between a project's lowest and highest frame, in order and merged into ranges.
-- `frame_count` is the number of the project's frames, in its gaps and in the list of projects, which has every project. `missing_count` is how many numbers its gaps have. Together they count each number from the lowest frame to the highest once.
-- In the deflicker table, a frame's window is just the frames of its own unbroken run that are at most three away, and its median is the median of their exposures. Nothing across a gap, or in another project, changes its median or its correction. Working them out for a stored frame never panics.
-- A frame's exposure plus its correction is its median, so a frame that equals its median gets no correction. A run of steady exposure gets none at all.
-- Each entry of the table has its own frame's capture time, exposure, window, median and correction. The exposure, the median and the correction are within a billionth of a stop of the exact values, and the correction is 0 just when the exposure equals the median.
-- A page of the table has just the stored frames from `from` up to `next`, once each and in the order that was asked for. It has no more than `limit`, only the last page is short, and `next` is a stored frame.
-- The render list has just the frames that the cut chooses, once each, in sequence order, at positions from 1 to `count` with no holes. A page has just the positions that were asked for, and `next` is the following one if there is one. Each batch of the CSV has the same, and ends where the next begins.
-- With `full_windows` false, a listed frame's window is just the listed frames of its own unbroken run that are at most `reach` positions away. With it true, the window has those and the nearest others of that run, up to twice `reach` plus one in all, and is short only if it has every listed frame of the run.
-- For the same frames and cut, a frame has the same window, median and correction on every page of the list and in the CSV's batches.
-- A listed frame's median is the median of the exposures of its window's listed frames. Its entry has its own capture time and exposure, and its correction is the median minus that exposure, which is 0 just when they're equal. If a run's listed frames have one exposure, none is corrected.
+These are proved for any stored frames, taking the store's library on trust.
+
+The gaps:
+- They're exactly the numbers missing between a project's lowest and highest frame, in order and merged into ranges.
+- `frame_count` is how many frames the project has, and `missing_count` is how many numbers are in its gaps. Together they count each number from the lowest frame to the highest once.
+- The list of projects has every project, with its own `frame_count`.
+
+The deflicker table:
+- A frame's window is just the frames of its own unbroken run that are at most three away, and its median is the median of their exposures. Nothing across a gap, or in another project, changes its median or its correction.
+- A frame's exposure plus its correction is its median, and the correction is 0 just when the exposure equals the median. A run of steady exposure isn't corrected at all.
+- Each entry shows its own frame's capture time, window, exposure, median and correction. The last three are within a billionth of a stop of the exact values.
+- A page has just the stored frames from `from` up to `next`, once each and in the order that was asked for. It has no more than `limit`, only the last page is short, and `next` is a stored frame.
+
+The render list:
+- It has just the frames that the cut chooses, once each, in sequence order, at positions from 1 to `count` with no holes.
+- A page has just the positions that were asked for, and `next` is the following one if there is one. The CSV is built in batches of 1,000 rows, and each batch begins where the one before it ends.
+- With `full_windows` false, a frame's window is just the listed frames of its own unbroken run that are at most `reach` positions away. With it true, the window also has the nearest others of that run, up to twice `reach` plus one in all. It's then short only if it has every listed frame of the run.
+- Each entry shows its own frame's capture time and exposure, and the median of the listed frames in its window. Its correction is the median minus its exposure, and is 0 just when they're equal. If a run's listed frames all have the same exposure, none is corrected.
+- For the same frames and cut, a frame has the same window, median and correction on every page and in every batch of the CSV.
 - With the default cut, every stored frame is listed, with the deflicker table's window, median and correction.
-- The step that saves a cut refuses it just when its dates are backward, and then changes nothing. Otherwise it makes that the project's cut, and changes no frame and no other project's cut.
+
+Saving:
 - A header is accepted just when it follows the format, its sequence number and capture time are those in its bytes, and reading it never panics. Decoding the 16-bit float, and telling whether it's finite, is only tested, though for all 65,536 of them.
-- An upload saves only the header that it read, under the project in its address, writes its receipt only once it has added that frame with its file, and replies only after the store has saved the file.
-- The step that saves a frame refuses it just when its number is already stored, and then changes nothing. No route replaces or removes a stored frame's record, which is also checked on every change.
+- An upload is filed under the project in its address, with the number, time and exposure from the header that was read. It's acknowledged only after the frame has been added and the store has saved its file.
+- A frame whose number is already stored is refused, and changes nothing. Any other is added, unless the store refuses it, as for lack of room.
+- No route replaces or removes a stored frame's record. That's also checked on every change.
+- A cut whose dates are backward is refused, and changes nothing. Saving any other valid cut makes it the project's cut, and changes no frame and no other project's cut.
 - The store is opened with limits of 1,000,000 frames and 16 TiB for each project, and none on all projects' bytes together.
 
-The proofs stop at the functions that build the gaps, a page, a batch of the CSV and the list of projects. Reading a request's address, query and cut, refusing a cut's other bad values, passing them to those functions and writing the JSON are only tested, partly by comparing the server with a plain list of frames over generated uploads and cuts (src/model.tests). That working out the render list never panics is only tested too.
+The proofs cover working out these answers and changes, and not the HTTP around them. So these are only tested, partly by comparing the server with a plain list of frames over generated uploads and cuts (src/model.tests):
+- Reading a request's address, query and body, refusing a cut's other bad values, and handing the right project, cut and bytes to the proved code.
+- Writing the JSON and the CSV, and filling in an upload's reply.
+- That a request gets an answer at all. Only reading a header and working out one frame's correction in the deflicker table are proved never to panic.
 
 The limits on frames, bytes and projects are checked on every change as the server runs. Their refusals are only tested, as is that one leaves the frames, the gaps and the table as they were (src/limits.tests). Those tests have the real limit of 1,000 projects, but room for just three frames and 1,000 bytes in each. `FRAMES=1000000` makes test/shoot.py fill a real project, which takes about 8 minutes. Nothing has tried 16 TiB.
 
