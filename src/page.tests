@@ -357,6 +357,48 @@ test "the form follows a cut that's saved elsewhere, but nothing wipes what's be
   })
 }
 
+// Saves a cut as someone else would, and gives the open page time to catch up.
+pub fn save_elsewhere(cut: Str) {
+  save_cut(cut)
+  wait(3s)
+}
+
+test "ranges that I spelled another way follow the saved cut, so my save erases none" {
+  with_tower(() => {
+    tab = open_tab("/projects/tower")
+    tab.type("Skip frames", "7, 120–180")
+    ranges = `{"first":7,"last":7},{"first":120,"last":180}`
+    save_elsewhere("\{\"skip\": [{ranges}]}")
+    more_ranges = ranges + `,{"first":300,"last":310}`
+    save_elsewhere("\{\"skip\": [{more_ranges}]}")
+    expect tab.value("Skip frames") == "7, 120-180, 300-310"
+
+    tab.type("Reach (frames)", "5")
+    tab.click("Save the cut")
+    expect saved_cut().contains("\"skip\":[{more_ranges}],\"every\":0,\"reach\":5,")
+  })
+}
+
+test "a field that has the saved value follows its next change, and no other" {
+  with_tower(() => {
+    tab = open_tab("/projects/tower")
+    for reach in ["9", "3"] { tab.type("Reach (frames)", reach) }
+    save_elsewhere(`{"reach": 7}`)
+    expect tab.value("Reach (frames)") == "7"
+
+    tab.type("Reach (frames)", "09")
+    save_elsewhere(`{"reach": 9}`)
+    save_elsewhere(`{"reach": 4}`)
+    expect tab.value("Reach (frames)") == "4"
+
+    save_elsewhere(`{"skip": [{"first": 7, "last": 7}]}`)
+    tab.type("Skip frames", "7, ")
+    shoot(1, [0.0])
+    save_elsewhere(`{"skip": [{"first": 7, "last": 7}], "reach": 8}`)
+    expect tab.value("Skip frames") == "7, " and tab.value("Reach (frames)") == "8"
+  })
+}
+
 test "the box for full windows stays ticked until it's saved, and then follows the cut again" {
   with_tower(() => {
     shoot(1, [4.0, 9.0, 7.0, 10.0, 6.0, 8.0, 12.0])
