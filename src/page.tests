@@ -399,6 +399,30 @@ test "a field that has the saved value follows its next change, and no other" {
   })
 }
 
+test "the weekdays are kept or followed together, as a set of days" {
+  with_tower(() => {
+    tab = open_tab("/projects/tower")
+    for day in ["sat", "sun"] { tab.click(day) }
+    always(
+      () => ticked_days(tab) == "mon tue wed thu fri",
+      () => {
+        save_elsewhere(`{"weekdays": ["mon", "sat", "sun"]}`)
+        save_elsewhere(`{"weekdays": ["sat", "sun"], "reach": 9}`)
+      },
+    )
+
+    expect tab.value("Reach (frames)") == "9"
+    tab.click("Save the cut")
+    expect saved_cut().contains(`"weekdays":["mon","tue","wed","thu","fri"]`)
+    expect saved_cut().contains(`"reach":9`)
+
+    tab.click("fri")
+    save_elsewhere(`{"weekdays": ["thu", "wed", "tue", "mon", "mon"]}`)
+    save_elsewhere(`{"weekdays": ["sun"]}`)
+    expect ticked_days(tab) == "sun"
+  })
+}
+
 test "the box for full windows stays ticked until it's saved, and then follows the cut again" {
   with_tower(() => {
     shoot(1, [4.0, 9.0, 7.0, 10.0, 6.0, 8.0, 12.0])
