@@ -259,7 +259,7 @@ test "a count that can't be read is tried again, and doesn't hold up the gaps or
   })
 }
 
-fn saved_cut() -> Text { anonymous().get("/api/projects/tower/cut").body }
+pub fn saved_cut() -> Text { anonymous().get("/api/projects/tower/cut").body }
 
 const cut_labels: List<Text> = [
   "UTC offset (minutes)",
@@ -274,7 +274,7 @@ const cut_labels: List<Text> = [
 
 fn cut_fields(tab: BrowserTab) -> List<Text> { cut_labels.map(label => tab.value(label)) }
 
-fn ticked_days(tab: BrowserTab) -> Text {
+pub fn ticked_days(tab: BrowserTab) -> Text {
   Weekday.all.map(day => "{day.name}").filter(day => tab.is_checked(day)).join(" ")
 }
 
@@ -420,6 +420,39 @@ test "the weekdays are kept or followed together, as a set of days" {
     save_elsewhere(`{"weekdays": ["thu", "wed", "tue", "mon", "mon"]}`)
     save_elsewhere(`{"weekdays": ["sun"]}`)
     expect ticked_days(tab) == "sun"
+
+    // The days are saved in the week's order, whichever was ticked first.
+    tab.click("mon")
+    tab.click("Save the cut")
+    expect saved_cut().contains(`"weekdays":["mon","sun"]`)
+  })
+}
+
+test "a date or a time follows the saved cut while I'm in it, and keeps the focus" {
+  with_tower(() => {
+    (label, name, mine, theirs) = each(
+      ("First day", "first_day", "2027-03-01", "2027-03-02"),
+      ("Last day", "last_day", "2027-03-01", "2027-03-02"),
+      ("Start time", "start", "08:00", "09:00"),
+      ("End time", "end", "08:00", "09:00"),
+    )
+
+    tab = open_tab("/projects/tower")
+    tab.type(label, mine)
+    for value in [mine, theirs] { save_elsewhere("\{\"{name}\": \"{value}\"}") }
+    expect tab.value(label) == theirs and tab.is_focused(label)
+    tab.press("enter")
+    expect tab.is_visible("Saved.") and saved_cut().contains("\"{name}\":\"{theirs}\"")
+  })
+}
+
+test "a date that the browser can't show isn't erased by saving another field" {
+  with_tower(() => {
+    save_cut(`{"first_day": "0000-01-01"}`)
+    tab = open_tab("/projects/tower")
+    tab.type("Reach (frames)", "5")
+    tab.click("Save the cut")
+    expect saved_cut().contains(`"first_day":"0000-01-01"`) and saved_cut().contains(`"reach":5`)
   })
 }
 
