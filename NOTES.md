@@ -20,6 +20,7 @@ None.
 14. With `full_windows` true, a window is short only when its unbroken run has no further listed frame to take, and it never has more than twice `reach` plus one frames.
 15. With `full_windows` false, a window is its frame and up to `reach` listed frames on each side, stopping at a gap.
 16. A frame has the same median and correction on whichever page I read it, and in the CSV.
+17. Saving from a page that has caught up changes only the fields where I chose something different from the saved cut, and gives them just what I chose.
 
 ## Other rules
 - Nothing can be deleted.
@@ -36,4 +37,5 @@ None.
 - The CSV's lines end in LF, and a tiny number has an exponent, as in `5.960464477539063e-8`.
 - The list of projects is read when it opens or its tab comes back, and after each Add, even one that fails. A read that fails is tried again each second. Its counts don't follow frames as they arrive.
 - A project's page reads again at most once a second, or at once after it saves a cut, and rests while its tab is hidden. It shows the table newest first, 50 frames at a time and to three decimal places, and the last 100 gaps until it's asked for more. The API's numbers aren't rounded.
-- In the cut's form, a field that I've changed keeps what I typed until I save, or until a cut with that same value is saved elsewhere. The other fields follow a cut that's saved elsewhere, and Save sends all that the form shows.
+- In the cut's form, the value of "Skip frames" is its ranges in their order, since that's what is saved. So `9, 7` differs from `7, 9`, and `1, 2` from `1-2`.
+- Save sends the whole cut, and the form then shows it as it was saved. Weekdays that I changed go in the week's order.

@@ -75,6 +75,8 @@ With `full_windows` true, a window that comes up short on one side, at an end of
 
 The project's page has a form for the cut, where ranges to skip are written as in `7, 120-180`. It also shows the listed count, the video's length at 25 frames a second, and a link to the CSV.
 
+A field keeps what you typed only while its value differs from the saved cut's, or can't be read. Otherwise it follows the next change to its saved value. Spelling doesn't count, so `09` is 9. The seven weekday boxes are one field, whose value is the set of days.
+
 ## Routes
 
 | Route | What it does |
@@ -138,5 +140,5 @@ These are only tested too:
 - That a saved cut survives crashes, power failures and disk faults, in simulation.
 - That the CSV has every batch, with its numbers unrounded, and stays at one moment while a frame and a cut arrive.
 - That everything can still be read once frames have filled the server's memory (slow/full_memory.py, which is run by hand).
-- The events and the page, in a simulated browser.
+- The events and the page, in a simulated browser. What the cut's form keeps, follows and saves is compared with a plain model, over generated steps (src/form_model.tests).
 - The built program, against Python's own floats, calendar and median, with the largest frame, one that's a byte larger, a cut with 1,000 ranges and a reach of 100, both kinds of window, and a kill (test/shoot.py).
