@@ -335,6 +335,35 @@ test "a refusal is shown beside its field, and what was typed stays" {
   })
 }
 
+test "a comma that could be inside a number is refused, and saves nothing" {
+  with_tower(() => {
+    before = saved_cut()
+    tab = open_tab("/projects/tower")
+    typed = each("1,001-1,050", "1,200-1,300", "12,345", "7,120-180")
+    tab.type("Skip frames", typed)
+    tab.click("Save the cut")
+    expect tab.texts(css("div:has([name=skip]) > .field-error"))
+      == ["Write 1050 without a comma, and put a space after each comma between frames."]
+    expect tab.value("Skip frames") == typed and saved_cut() == before
+  })
+}
+
+test "any other comma separates frames" {
+  with_tower(() => {
+    tab = open_tab("/projects/tower")
+    for (typed, saved) in [
+      ("12, 345", "12, 345"),
+      ("1,2,30,1001-1050, 120", "1, 2, 30, 1001-1050, 120"),
+      ("007, 0120-0180", "7, 120-180"),
+    ] {
+      tab.type("Skip frames", typed)
+      tab.click("Save the cut")
+      tab.reload()
+      expect tab.value("Skip frames") == saved
+    }
+  })
+}
+
 test "the form follows a cut that's saved elsewhere, but nothing wipes what's being typed" {
   with_long_weekend(() => {
     save_cut(working_cut())
