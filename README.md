@@ -73,7 +73,7 @@ A listed frame's window is itself and up to `reach` listed frames on each side, 
 
 With `full_windows` true, a window that comes up short on one side, at an end of the video or at a gap, makes up the difference from the other side, nearest listed frames first. So it has twice `reach` plus one frames, or all the listed frames of its unbroken run if there are fewer. It still never crosses a gap, and a window that's already full stays as it is.
 
-The project's page has a form for the cut, where ranges to skip are written as in `7, 120-180`. It also shows the listed count, the video's length at 25 frames a second, and a link to the CSV.
+The project's page has a form for the cut, where ranges to skip are written as in `7, 120-180`. A comma that has a digit just before it and exactly three just after it is refused, since `12,345` could be one number or two. The page also shows the listed count, the video's length at 25 frames a second, and a link to the CSV.
 
 A field keeps what you typed only while its value differs from the saved cut's, or can't be read. Otherwise it follows the next change to its saved value. Spelling doesn't count, so `09` is 9. The seven weekday boxes are one field, whose value is the set of days.
 

@@ -42,6 +42,11 @@ fn Fields.of(cut: Cut) -> Fields {
 
 // The boxes can't show the order of `saved`'s weekdays, so the same days are saved as they were.
 fn Fields.to_cut(self, saved: Cut) -> Cut {
+  if skip_text.has_unclear_comma(@skip) {
+    advice = "Write 1050 without a comma, and put a space after each comma between frames."
+    fail calls.invalid(advice, field: "skip")
+  }
+
   ranges = skip_text.parse(@skip)
     else fail calls.invalid("Write numbers or rising ranges, as in 7, 120-180.", field: "skip")
   skip = SkipRanges.of(ranges) else fail calls.invalid("Use at most 1,000 ranges.", field: "skip")

@@ -1,6 +1,8 @@
 // The ranges to skip as a person types them, such as "7, 120-180".
 import ../../share/cut { SkippedNumber, SkipRange }
 
+const digits = ascii_set("0123456789")
+
 pub fn format(ranges: [SkipRange]) -> Text {
   ranges
     .map(range => {
@@ -9,9 +11,21 @@ pub fn format(ranges: [SkipRange]) -> Text {
     .join(", ")
 }
 
-// Returns none if any part isn't a number or a forward range. A range may have an en dash, since
-// that's how the page shows a gap.
+// Whether a comma could be inside a number, as in 12,345, as well as between two.
+pub fn has_unclear_comma(text: Str) -> Bool {
+  parts = text.split(',').list()
+  for i in 1..parts.size {
+    follows_digit = parts[i - 1].bytes.last()?.is_digit() else false
+    if follows_digit and parts[i].skip(0, digits) == 3 { return true }
+  }
+
+  false
+}
+
+// Returns none if a comma is unclear, or any part isn't a number or a forward range. A range may
+// have an en dash, since that's how the page shows a gap.
 pub fn parse(text: Str) -> List<SkipRange>? {
+  if has_unclear_comma(text) { return none }
   var ranges = List<SkipRange>()
   plain = text.replace("–", "-").replace("\n", ",")
   for part in plain.split(',') {
