@@ -21,6 +21,7 @@ None.
 15. With `full_windows` false, a window is its frame and up to `reach` listed frames on each side, stopping at a gap.
 16. A frame has the same median and correction on whichever page I read it, and in the CSV.
 17. Saving from a page that has caught up changes only the fields where I chose something different from the saved cut, and gives them just what I chose.
+18. A frame that's sent with a SHA-256 is stored only if its bytes match it.
 
 ## Other rules
 - Nothing can be deleted.
@@ -28,6 +29,7 @@ None.
 - Frames may arrive in any order. The table is always worked out from the frames stored now, so a new frame can change the entries of up to three frames on each side. A reader who pages through the table during uploads sees each page as it was when it was read.
 - A repeat is refused even if its bytes are the same, and an upload's `idempotency-key` header is ignored. So an uploader that retries after a lost reply may get 409 for its own frame, and can download the frame to compare.
 - An upload that's malformed or cut off doesn't use up its number. One that arrived whole is still saved if its connection then breaks, so its frame may be missing for a moment and then appear.
+- Every `sha-256` entry of a `content-digest` has to match, on however many lines it's sent. Its name may be in capitals, its base64 may lack padding, and its parameters are ignored. Every comma begins a new entry, even inside quotes. A digest in a trailer is ignored.
 - A power failure during an upload can leave that upload's file in DATA/blobs for good. No route shows it and its number stays free, so it only wastes disk space.
 - A frame that's too large gets 413. A full project gets 507 `too_many_files` for its count of frames, or 403 `over_quota` for its bytes, but a repeat still gets 409. One project too many gets 409 `conflict`. A full disk gets 507 too, and so does full memory. Then the frames, the gaps and the table can still be read, though a reply of more than about 1% of the memory, such as a very long page, may get 503.
 - A cut comes back as it was sent: its weekdays and ranges aren't sorted or merged, and a repeat among them is allowed. Saving the very same cut again sends no `changed`. Of two cuts that are saved at once, the later replaces the earlier whole. A body of over 1 MiB gets 413.

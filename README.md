@@ -44,6 +44,8 @@ Numbers are big-endian.
 | 16 | 2 | Exposure in stops, as a finite IEEE 754 16-bit float. More is brighter |
 | 18 | 1 or more | Pixels, in any encoding |
 
+An upload may have a `content-digest` header, such as `sha-256=:BASE64:`, for all of the frame's bytes. If it has a `sha-256` entry that isn't the body's SHA-256, or can't be read, the upload gets 400 `bad_digest`. Nothing is stored, and the number stays free. A repeat or a malformed frame is refused as such, whatever its digest. Other algorithms are ignored.
+
 **A camera that starts counting again needs a new project.** Its frames that repeat stored numbers are refused, but any that fall in an old gap are accepted. That closes the gap for good with pictures from another day, and medians then run across it.
 
 **A frame that's cut short before it's sent is stored as it came,** as from a full card, or as the first piece of an upload that's split by `content-range`. The header has no length, so the part looks whole, and the whole frame then gets 409.
@@ -83,7 +85,7 @@ A field keeps what you typed only while its value differs from the saved cut's, 
 |-|-|
 | `GET /api/projects` | Lists the projects, with their counts of frames |
 | `POST /api/projects` | Creates one from `{"name": …}`. A name is 1 to 64 of `a-z`, `0-9` and `-`. One that's in use gets 409 `name_taken` |
-| `POST /api/projects/NAME/frames` | Stores the body as a frame, and replies 201 with its header's fields, `size` and `sha256`. A stored number gets 409 `duplicate_sequence`. A malformed frame gets 400 `too_short`, `bad_magic`, `bad_capture_time` or `bad_exposure` |
+| `POST /api/projects/NAME/frames` | Stores the body as a frame, and replies 201 with its header's fields, `size` and `sha256`. A stored number gets 409 `duplicate_sequence`. A malformed frame gets 400 `too_short`, `bad_magic`, `bad_capture_time` or `bad_exposure`, and one that doesn't match its `content-digest` gets 400 `bad_digest` |
 | `GET /api/projects/NAME/frames/SEQUENCE` | Downloads a frame as it was uploaded |
 | `GET /api/projects/NAME/gaps` | Gives `frame_count`, `missing_count`, the range `received`, and all the `gaps`. A range is `{"first": 4, "last": 5}`, and includes both ends |
 | `GET /api/projects/NAME/deflicker` | Gives a page of `entries`, each with `sequence`, `captured_at`, `exposure`, `window`, `median` and `correction`. It takes `from` (a sequence number), `order` (`ascending` or `descending`) and `limit` (1,000 by default, and 10,000 at most). Pass `next` as `from` until it's null |
@@ -122,7 +124,7 @@ The render list:
 Saving:
 - A header is accepted just when it follows the format, its sequence number and capture time are those in its bytes, and reading it never panics. Decoding the 16-bit float, and telling whether it's finite, is only tested, though for all 65,536 of them.
 - An upload is filed under the project in its address, with the number, time and exposure from the header that was read. It's acknowledged only after the frame has been added and the store has saved its file.
-- A frame whose number is already stored is refused, and changes nothing. Any other is added, unless the store refuses it, as for lack of room.
+- A frame is refused, and changes nothing, if its number is already stored, or if a SHA-256 that was read from its `content-digest` isn't the one that the store worked out for its file. Reading that header is only tested. Any other frame is added, unless the store refuses it, as for lack of room.
 - No route replaces or removes a stored frame's record. That's also checked on every change.
 - A cut whose dates are backward is refused, and changes nothing. Saving any other valid cut makes it the project's cut, and changes no frame and no other project's cut.
 - The store is opened with limits of 1,000,000 frames and 16 TiB for each project, and none on all projects' bytes together.

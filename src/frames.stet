@@ -5,6 +5,7 @@ import server/http { Anyone, Created, NoLimit, Reply, Request }
 import server/rules
 import server/verbs { Verbs }
 import ../share/api
+import ./content_digest
 import ./exposure
 import ./frame_format { Header, Sequence }
 import ./projects
@@ -24,8 +25,13 @@ pub fn add_routes(edit router: http.Router<()>) {
 // show it the header.
 fn upload(_: Anyone<NoLimit>, edit out: http.Stream, project: Str, request: Request) {
   // What's saved is the header that this upload began with, under the project in its address.
-  claim before add_frame(_, saved_in, saved, _) {
+  claim before add_frame(_, saved_in, saved, _, _) {
     saved_in == project and any frame_format.parse_header(_) returned parsed { parsed == saved }
+  }
+
+  // Its file is checked against the SHA-256s that were read from its content-digest.
+  claim before add_frame(_, _, _, _, checked) {
+    any content_digest.sha256s(_) returned sent { sent == checked }
   }
 
   // An uploader is told that its frame is stored only after the change that saves it has succeeded.
@@ -33,7 +39,7 @@ fn upload(_: Anyone<NoLimit>, edit out: http.Stream, project: Str, request: Requ
 
   // A receipt is only written for a header and a file that have been added as a frame.
   claim before receipt_for(described, described_file) {
-    add_frame(_, project, described, described_file) returned _
+    add_frame(_, project, described, described_file, _) returned _
   }
 
   projects.check_exists(database.state(), project)
@@ -45,6 +51,7 @@ fn upload(_: Anyone<NoLimit>, edit out: http.Stream, project: Str, request: Requ
   // This saves writing a file that would be thrown away. The check in `add_frame` is what decides.
   check_unused(database.state(), project, header.sequence)
 
+  sent_sha256s = content_digest.sha256s(request.header_bytes("content-digest") else [])
   var first_chunk: List<u8>? = start
   receipt = attachments.create(
     rules.no_caller(),
@@ -54,7 +61,7 @@ fn upload(_: Anyone<NoLimit>, edit out: http.Stream, project: Str, request: Requ
     () => first_chunk.take() else out.next_chunk(request),
     database,
     (state, _, file) => {
-      add_frame(edit state, project, header, file)
+      add_frame(edit state, project, header, file, sent_sha256s)
       receipt_for(header, file)
     },
   )
@@ -79,9 +86,18 @@ fn check_unused(state: State, project: Str, sequence: Sequence) {
   }
 }
 
-pub fn add_frame(edit state: State, project: Str, header: Header, file: attachments.File) {
-  // A frame is refused just if its number is taken, and then nothing changes.
-  claim fails == ((old state).frames.row((project, header.sequence)) is not none)
+pub fn add_frame(
+  edit state: State,
+  project: Str,
+  header: Header,
+  file: attachments.File,
+  sent_sha256s: [Text?],
+) {
+  // A frame is refused just if its number is taken, or it was sent with a SHA-256 that isn't its
+  // file's. Then nothing changes.
+  claim fails
+    == ((old state).frames.row((project, header.sequence)) is not none
+      or any sent in sent_sha256s { sent != some(file.sha256) })
   claim if fails { identical(state, old state) }
 
   // Otherwise it's stored under its own number, and no other frame is touched.
@@ -95,6 +111,13 @@ pub fn add_frame(edit state: State, project: Str, header: Header, file: attachme
   claim state.frames.differs_only_at((old state).frames, (project, header.sequence))
 
   check_unused(state, project, header.sequence)
+  if sent_sha256s.any(sent => sent != file.sha256) {
+    fail error.bad_request(
+      "The sha-256 in content-digest isn't this frame's, or can't be read.",
+      code: "bad_digest",
+    )
+  }
+
   frame = StoredFrame { captured_at: header.captured_at, exposure: header.exposure, file }
   state.frames.insert((project, header.sequence), frame)
 }

@@ -7,6 +7,7 @@ table and the render list with answers from Python's own 16-bit floats, calendar
 FRAMES to try a longer shoot. FRAMES=1000000 fills the project, and then also checks that one more
 frame is refused.
 """
+import base64
 import csv
 import hashlib
 import http.client
@@ -178,7 +179,11 @@ def upload_largest(rng):
     """Returns the frame's hash."""
     path = "/api/projects/large/frames"
     largest = frame(1, 0, rng.randbytes(1 << 20) * 256)[:MAX_FRAME_BYTES]
-    assert call("POST", path, largest)[0] == 201
+    largest_hash = hashlib.sha256(largest).digest()
+    digest = {"content-digest": f"sha-256=:{base64.b64encode(largest_hash).decode()}:"}
+    status, body = call("POST", path, largest[:-1] + bytes([largest[-1] ^ 1]), digest)
+    assert (status, json.loads(body)["error"]) == (400, "bad_digest")
+    assert call("POST", path, largest, digest)[0] == 201
 
     # This client sends its whole body before it reads, and still has to learn why it was refused.
     assert call("POST", path, largest)[0] == 409
@@ -189,7 +194,7 @@ def upload_largest(rng):
     assert call("POST", path, chunks)[0] == 413
     assert call("GET", path + "/2")[0] == 404
     assert call("POST", path, frame(2, 0))[0] == 201
-    return hashlib.sha256(largest).digest()
+    return largest_hash
 
 
 def main():
