@@ -1,7 +1,7 @@
 #!/usr/bin/env python3
 """Fills the built server's memory with frames, and checks that they can all still be read.
 
-It takes a minute or more. After `stet build`, run `slow/full_memory.py tmp/main`.
+It takes several minutes. After `stet build`, run `slow/full_memory.py tmp/main`.
 """
 import itertools
 import json
@@ -17,8 +17,6 @@ def upload_until_full(service, numbers):
     accepted = []
     with service.connect() as connection:
         for sequence in numbers:
-            if sequence % 500 == 499:
-                continue
             status, body = connection.call("POST", "/api/projects/tower/frames", frame(sequence))
             if status != 201:
                 assert (status, json.loads(body)["error"]) == (507, "memory"), (status, body)
@@ -31,7 +29,12 @@ def check_every_read(service, stored):
     assert project["frame_count"] == len(stored)
 
     gaps = [{"first": a + 1, "last": b - 1} for a, b in zip(stored, stored[1:]) if a + 1 < b]
-    assert service.get_json("/api/projects/tower/gaps")["gaps"] == gaps
+    assert service.get_json("/api/projects/tower/gaps") == {
+        "frame_count": len(stored),
+        "missing_count": stored[-1] - stored[0] + 1 - len(stored),
+        "received": {"first": stored[0], "last": stored[-1]},
+        "gaps": gaps,
+    }
 
     listed, cursor = [], 0
     while cursor is not None:
@@ -51,10 +54,14 @@ def check_every_read(service, stored):
         assert b"event: changed\n" in itertools.islice(connection.getresponse(), 10)
 
 
-def main():
+def fill_and_check(period):
+    """Leaves out one number in every `period`."""
     with Service(STET_MEMORY="128M") as service:
         service.create_project("tower")
-        shares = [itertools.count(first, UPLOADERS) for first in range(UPLOADERS)]
+        shares = [
+            (n + n // (period - 1) for n in itertools.count(first, UPLOADERS))
+            for first in range(UPLOADERS)
+        ]
         with ThreadPoolExecutor(UPLOADERS) as pool:
             accepted = pool.map(lambda numbers: upload_until_full(service, numbers), shares)
             stored = sorted(itertools.chain(*accepted))
@@ -62,7 +69,8 @@ def main():
         check_every_read(service, stored)
         service.restart()
         check_every_read(service, stored)
-        print(f"All {len(stored)} frames can be read.")
+        print(f"All {len(stored)} frames can be read, with one number in {period} missing.")
 
 
-main()
+for period in [2, 4, 500]:
+    fill_and_check(period)
