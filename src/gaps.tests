@@ -1,3 +1,4 @@
+import sha256
 import tasks
 import server/store
 import ./state { fake_frame }
@@ -47,4 +48,23 @@ test "the gaps of a long shoot are found in little memory" {
 
   found = tasks.isolated(limits: tasks.Limits { memory: 128 << 10 }, () => report(frames, "tower"))
   expect found.gaps == [Span { first: 7, last: 7 }] and found.frame_count == 19_999
+}
+
+// Each frame is followed by as many missing numbers as the next of `holes` says, round and round.
+test "any shoot's gaps are read in little memory, however many it has" (holes: [u8; 3]) {
+  var frames: Frames = store.Table(), sequence = 0, expected = sha256.Sha256.new()
+  for i in 0..20_000 {
+    frames.put(("tower", sequence), fake_frame())
+    missing = Int(holes[i % 3])
+    if missing > 0 and i < 19_999 { expected.add("{sequence + 1}-{sequence + missing},") }
+    sequence += missing + 1
+  }
+
+  found = tasks.isolated(limits: tasks.Limits { memory: 128 << 10 }, () => {
+    var hash = sha256.Sha256.new()
+    for gap in report(frames, "tower").gaps { hash.add("{gap.first}-{gap.last},") }
+    hash.digest()
+  })
+
+  expect found == expected.digest()
 }
