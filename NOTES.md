@@ -22,6 +22,7 @@ None.
 16. A frame has the same median and correction on whichever page I read it, and in the CSV.
 17. Saving from a page that has caught up changes only the fields where I chose something different from the saved cut, and gives them just what I chose.
 18. A frame that's sent with a SHA-256 is stored only if its bytes match it.
+19. Whatever frames were accepted, I can read all their gaps, as they stood at one moment.
 
 ## Other rules
 - Nothing can be deleted.
@@ -31,11 +32,12 @@ None.
 - An upload that's malformed or cut off doesn't use up its number. One that arrived whole is still saved if its connection then breaks, so its frame may be missing for a moment and then appear.
 - Every `sha-256` entry of a `content-digest` has to match, on however many lines it's sent. Its name may be in capitals, its base64 may lack padding, and its parameters are ignored. Every comma begins a new entry, even inside quotes. A digest in a trailer is ignored.
 - A power failure during an upload can leave that upload's file in DATA/blobs for good. No route shows it and its number stays free, so it only wastes disk space.
-- A frame that's too large gets 413. A full project gets 507 `too_many_files` for its count of frames, or 403 `over_quota` for its bytes, but a repeat still gets 409. One project too many gets 409 `conflict`. A full disk gets 507 too, and so does full memory. Then the frames, the gaps and the table can still be read, though a reply of more than about 1% of the memory, such as a very long page, may get 503.
+- A frame that's too large gets 413. A full project gets 507 `too_many_files` for its count of frames, or 403 `over_quota` for its bytes, but a repeat still gets 409. One project too many gets 409 `conflict`. A full disk gets 507 too, and so does full memory. Then the frames, the gaps and the table can still be read, though a page that takes more than about 1% of the memory may get 503, and then needs a lower `limit`.
 - A cut comes back as it was sent: its weekdays and ranges aren't sorted or merged, and a repeat among them is allowed. Saving the very same cut again sends no `changed`. Of two cuts that are saved at once, the later replaces the earlier whole. A body of over 1 MiB gets 413.
 - The render list is always worked out from the frames and the cut stored now, so a late frame or a new cut can move positions between one page and the next. Only the CSV is from one moment.
 - A full window never crosses a gap (rules 2 and 9). One that a gap cuts short makes up the difference from its other side, just as at the ends of the video.
 - A cut that was saved before there was a `full_windows` has it false.
+- A long reply from `gaps` is sent as it's worked out, with no `content-length`. If the server stops meanwhile it's cut off, and isn't valid JSON.
 - The CSV's lines end in LF, and a tiny number has an exponent, as in `5.960464477539063e-8`.
 - The list of projects is read when it opens or its tab comes back, and after each Add, even one that fails. A read that fails is tried again each second. Its counts don't follow frames as they arrive.
 - A project's page reads again at most once a second, or at once after it saves a cut, and rests while its tab is hidden. It shows the table newest first, 50 frames at a time and to three decimal places, and the last 100 gaps until it's asked for more. The API's numbers aren't rounded.

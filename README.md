@@ -87,7 +87,7 @@ A field keeps what you typed only while its value differs from the saved cut's, 
 | `POST /api/projects` | Creates one from `{"name": …}`. A name is 1 to 64 of `a-z`, `0-9` and `-`. One that's in use gets 409 `name_taken` |
 | `POST /api/projects/NAME/frames` | Stores the body as a frame, and replies 201 with its header's fields, `size` and `sha256`. A stored number gets 409 `duplicate_sequence`. A malformed frame gets 400 `too_short`, `bad_magic`, `bad_capture_time` or `bad_exposure`, and one that doesn't match its `content-digest` gets 400 `bad_digest` |
 | `GET /api/projects/NAME/frames/SEQUENCE` | Downloads a frame as it was uploaded |
-| `GET /api/projects/NAME/gaps` | Gives `frame_count`, `missing_count`, the range `received`, and all the `gaps`. A range is `{"first": 4, "last": 5}`, and includes both ends |
+| `GET /api/projects/NAME/gaps` | Gives `frame_count`, `missing_count`, the range `received`, and all the `gaps`, as they stood at one moment, even if memory is full. A range is `{"first": 4, "last": 5}`, and includes both ends |
 | `GET /api/projects/NAME/deflicker` | Gives a page of `entries`, each with `sequence`, `captured_at`, `exposure`, `window`, `median` and `correction`. It takes `from` (a sequence number), `order` (`ascending` or `descending`) and `limit` (1,000 by default, and 10,000 at most). Pass `next` as `from` until it's null |
 | `GET /api/projects/NAME/cut` | Gives the whole cut |
 | `PUT /api/projects/NAME/cut` | Replaces it, with defaults for omitted fields, and replies with it. Any other field or value, including backward dates or ranges, gets 400 with a `field` such as `last_day` or `skip[2].first` |
@@ -103,7 +103,7 @@ A refusal is `{"error": CODE, "message": …}`, and a GET of any other address u
 These are proved for any stored frames, taking the store's library on trust.
 
 The gaps:
-- They're exactly the numbers missing between a project's lowest and highest frame, in order and merged into ranges.
+- They're exactly the numbers missing between a project's lowest and highest frame, in order and merged into ranges. They're worked out in batches, and that's proved of all the batches together.
 - `frame_count` is how many frames the project has, and `missing_count` is how many numbers are in its gaps. Together they count each number from the lowest frame to the highest once.
 - The list of projects has every project, with its own `frame_count`.
 
@@ -141,6 +141,7 @@ These are only tested too:
 - That a frame's bytes come back unchanged, that an acknowledged frame survives racing uploads, crashes, power failures and disk faults, and that a failed upload leaves no frame, in simulation. Its file is removed too, at the latest when the server starts after saving something else, except after some power failures (NOTES.md).
 - That a saved cut survives crashes, power failures and disk faults, in simulation.
 - That the CSV has every batch, with its numbers unrounded, and stays at one moment while a frame and a cut arrive.
-- That everything can still be read once frames have filled the server's memory (slow/full_memory.py, which is run by hand).
+- That the reply of `gaps` has every batch, takes little memory however many gaps there are, and stays at one moment while frames arrive.
+- That everything can still be read once frames have filled the server's memory, even with every other number missing (slow/full_memory.py, which is run by hand).
 - The events and the page, in a simulated browser. What the cut's form keeps, follows and saves is compared with a plain model, over generated steps (src/form_model.tests).
 - The built program, against Python's own floats, calendar and median, with the largest frame, one that's a byte larger, a cut with 1,000 ranges and a reach of 100, both kinds of window, and a kill (test/shoot.py).

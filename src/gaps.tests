@@ -3,6 +3,14 @@ import tasks
 import server/store
 import ./state { fake_frame }
 
+// Joins the totals and the batches, as the route does.
+fn report(frames: Frames, project: Str) -> api.GapReport {
+  var walk = Walk(frames, project), gaps = List<Span>()
+  while walk.next_batch() is some(batch) { gaps.extend(batch) }
+  Totals { frame_count, missing_count, received } = totals(frames, project)
+  api.GapReport { frame_count, missing_count, received, gaps }
+}
+
 // The other two projects are on each side of "tower" in the table, and have to be ignored.
 fn report_for(sequences: [Int]) -> api.GapReport {
   var frames: Frames = store.Table()
@@ -61,8 +69,11 @@ test "any shoot's gaps are read in little memory, however many it has" (holes: [
   }
 
   found = tasks.isolated(limits: tasks.Limits { memory: 128 << 10 }, () => {
-    var hash = sha256.Sha256.new()
-    for gap in report(frames, "tower").gaps { hash.add("{gap.first}-{gap.last},") }
+    var walk = Walk(frames, "tower"), hash = sha256.Sha256.new()
+    while walk.next_batch() is some(batch) {
+      for gap in batch { hash.add("{gap.first}-{gap.last},") }
+    }
+
     hash.digest()
   })
 

@@ -1,4 +1,5 @@
 // The routes that say what a project's frames add up to.
+import json
 import server/http { Anyone, Request }
 import server/updates
 import server/verbs { Verbs }
@@ -12,15 +13,39 @@ import ./projects
 import ./state { database, Frames, is_stored }
 
 pub fn add_routes(edit router: http.Router<()>) {
-  router.read("GET /api/projects/:project/gaps", list_gaps)
+  // If there are few gaps, a whole project is walked between two writes.
+  router.with(http.Options { cpu: 30s }, group => {
+    group.stream("GET /api/projects/:project/gaps", list_gaps)
+  })
+
   router.read("GET /api/projects/:project/deflicker", show_table)
   router.stream("GET /api/projects/:project/events", watch)
 }
 
-fn list_gaps(_: Anyone, request: Request, project: Str) -> api.GapReport {
-  database.read(request, state => {
-    projects.check_exists(state, project)
-    gaps.report(state.frames, project)
+// Sends an api.GapReport as it's worked out, since a full server has no room for a long one. It all
+// comes from one State, which later changes don't touch.
+fn list_gaps(_: Anyone, edit out: http.Stream, project: Str) {
+  state = database.state()
+  projects.check_exists(state, project)
+  gaps.Totals { frame_count, missing_count, received } = gaps.totals(state.frames, project)
+  without_gaps = json.encode(api.GapReport { frame_count, missing_count, received, gaps: [] })
+
+  out.send_with(http.json(200, ""), to => {
+    to.add(without_gaps.trim_suffix("]}"))
+    var walk = gaps.Walk(state.frames, project), separator = ""
+    while walk.next_batch() is some(batch) {
+      var text = ""
+      for gap in batch {
+        text.add(separator)
+        text.add(json.encode(gap))
+        separator = ","
+      }
+
+      // Even with no text, this gives other requests a turn.
+      to.add(text)
+    }
+
+    to.add("]}")
   })
 }
 

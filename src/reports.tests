@@ -1,4 +1,5 @@
 import json
+import net
 import tasks
 import server/scenarios { Reply, anonymous }
 import server/store
@@ -24,6 +25,34 @@ test "gaps open, split and close as frames arrive in any order" {
     for sequence in [8, 4, 6, 7] { _ = send_frame("tower", frame(sequence)) }
     expect get("tower/gaps").json_at("gaps") == "[]"
     expect get("bridge/gaps").status() == 404
+  })
+}
+
+test "a long list of gaps is from one moment, though frames arrive as it's being read" {
+  set_time_limit(120s)
+  with_tower(() => {
+    // The first 1,500 frames have no gap, and the other 2,500 each follow one.
+    first = 4_000_000_000
+    shoot(first, List.filled(1_500, 0.0))
+    missing = List.filled_by(2_500, i => first + 1_500 + 2 * i)
+    for number in missing { shoot(number + 1, [0.0]) }
+    expected = json.encode(api.GapReport {
+      frame_count: 4_000,
+      missing_count: 2_500,
+      received: api.Span { first, last: first + 6_499 },
+      gaps: missing.map(number => api.Span { first: number, last: number }),
+    })
+
+    reply = get("tower/gaps")
+    expect reply.header("content-type") == "application/json" and reply.body == expected
+
+    // HTTP/1.0 has no chunks. The server soon has to wait, since this reads just the first bytes.
+    connection = net.connect("127.0.0.1", scenarios.port)
+    connection.add("GET /api/projects/tower/gaps HTTP/1.0\r\nhost: 127.0.0.1\r\n\r\n")
+    var received = connection.next() else panic("the reply didn't begin")
+    for late in [first + 6_498, first + 7_000] { shoot(late, [0.0]) }
+    while connection.next() is some(bytes) { received.extend(bytes) }
+    expect received.cut_bytes("\r\n\r\n").1 == expected.bytes
   })
 }
 
