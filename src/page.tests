@@ -1,5 +1,6 @@
 // These run the real page, in a simulated browser, against the real server.
-import test_tabs { BrowserTab, css, open_tab }
+import test_server
+import test_tabs { BrowserTab, css, open_blank_tab, open_tab }
 import server/scenarios { anonymous, becomes_true, kill, start, wait }
 import ../share/cut { Weekday }
 import ./helpers {
@@ -112,6 +113,23 @@ test "a read that fails is tried again, though no more frames arrive" {
     expect becomes_true(2s, () => tab.count(css(".problem")) == 1)
     expect becomes_true(10s, () => tab.is_visible("1 frame received (1), 0 missing"))
     expect column(tab, 1) == ["1"] and tab.count(css(".problem")) == 0
+  })
+}
+
+test "a page that can't read the gaps says so, keeps trying, and shows the cut and the table" {
+  with_tower(() => {
+    for sequence in [1, 2, 5] { shoot(sequence, [0.0]) }
+    tab = open_blank_tab()
+    tab.set_network(:lost_request(test_server.every_time), only: "GET /api/projects/tower/gaps")
+    tab.visit("/projects/tower")
+    wait(30s)
+    expect tab.count(css(".problem")) == 1 and tab.is_visible("Save the cut")
+    expect shows_video(tab, "3 frames", "0.12") and column(tab, 1) == ["5", "2", "1"]
+    expect not tab.is_visible("There are no gaps.")
+
+    tab.set_network(:ok)
+    expect becomes_true(3s, () => tab.texts(css(".gaps li")) == ["3–4 2 missing"])
+    expect tab.count(css(".problem")) == 0
   })
 }
 
