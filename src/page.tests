@@ -133,6 +133,47 @@ test "a page that can't read the gaps says so, keeps trying, and shows the cut a
   })
 }
 
+test "whatever befalls the gaps, the rest of the page keeps up, and old gaps don't contradict it" {
+  with_tower(() => {
+    if each(false, true) { shoot(1, [0.0]) }
+    tab = open_blank_tab()
+    is_open_first = each(false, true)
+    if is_open_first {
+      tab.visit("/projects/tower")
+      wait(5s)
+    }
+
+    always_lost = test_server.every_time
+    trouble: test_server.NetworkMode =
+      each(:lost_request(always_lost), :lost_reply(always_lost), :late_request(1m), :late_reply(1m))
+    tab.set_network(trouble, only: "GET /api/projects/tower/gaps")
+    if not is_open_first { tab.visit("/projects/tower") }
+    for sequence in [3, 5] {
+      shoot(sequence, [0.0])
+      save_elsewhere("\{\"reach\": {sequence}}")
+      expect column(tab, 1).first() == "{sequence}" and tab.value("Reach (frames)") == "{sequence}"
+      expect tab.texts(css(".listed"))[0].starts_with("{column(tab, 1).size} frame")
+    }
+
+    if trouble is :lost_request(_) | :lost_reply(_) {
+      expect tab.count(css(".problem")) == 1
+      for old_news in ["There are no gaps.", "No frames yet.", "0 missing"] {
+        expect not tab.has_text(css("main"), old_news)
+      }
+
+      tab.set_network(:ok)
+    } else {
+      wait(5s)  // Just one request is late, and the page gives up on it after 10 seconds.
+    }
+
+    expect becomes_true(3s, () => tab.texts(css(".gaps li")).last() == "4 1 missing")
+    always(
+      () => tab.texts(css(".gaps li")).last() == "4 1 missing" and tab.count(css(".problem")) == 0,
+      () => wait(1m),
+    )
+  })
+}
+
 // How many times the page has been sent the gaps.
 fn read_count(tab: BrowserTab) -> Int { tab.received_text().count(`"missing_count"`) }
 
