@@ -41,5 +41,6 @@ None.
 - The CSV's lines end in LF, and a tiny number has an exponent, as in `5.960464477539063e-8`.
 - The list of projects is read when it opens or its tab comes back, and after each Add, even one that fails. A read that fails is tried again each second. Its counts don't follow frames as they arrive.
 - A project's page reads again at most once a second, or at once after it saves a cut, and rests while its tab is hidden. It shows the table newest first, 50 frames at a time and to three decimal places, and the last 100 gaps until it's asked for more. The API's numbers aren't rounded.
+- If the page can read the table but not the gaps, it hides the gaps and the counts that it had, since they may no longer be true. If it can't read the table, it leaves everything as it was, under a warning.
 - In the cut's form, the value of "Skip frames" is its ranges in their order, since that's what is saved. So `9, 7` differs from `7, 9`, and `1, 2` from `1-2`.
 - Save sends the whole cut, and the form then shows it as it was saved. Weekdays that I changed go in the week's order.

@@ -1,6 +1,6 @@
 # Time-Lapse Frame Sequencer
 
-An HTTP service that stores a time-lapse camera's frames, lists the gaps in their sequence numbers, and builds a deflicker table from a moving median of exposure that never bridges a gap. Each project has a cut, which chooses the frames to render, and gives a list of them with their own corrections. A page shows the gaps and the table, edits the cut, and updates as frames arrive.
+An HTTP service that stores a time-lapse camera's frames, lists the gaps in their sequence numbers, and builds a deflicker table from a moving median of exposure that never bridges a gap. Each project has a cut, which chooses the frames to render, and gives a list of them with their own corrections. A page shows the gaps and the table, edits the cut, and updates as frames arrive. If it can't read the gaps, it says so, keeps trying, and still shows the cut and the table.
 
 **Nobody signs in,** so anyone who can reach the service can read and add frames.
 

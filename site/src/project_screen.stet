@@ -21,6 +21,7 @@ view ProjectScreen(name: Text, from: Int? = none) at "/projects/{name}" {
   var listed_count: Int? = none
   var save_count = 0
   var problem: Text? = none
+  var are_gaps_unread = false
   var is_stale = true
   var is_disconnected = false
 
@@ -53,14 +54,25 @@ view ProjectScreen(name: Text, from: Int? = none) at "/projects/{name}" {
   }
 
   fn load() {
-    new_report = await Backend.gaps(name)
     @rows = await Backend.newest_entries(name, from, rows_per_page)
-    @report = new_report
+
+    // A read that's under way may be from before the latest frame, so another has to follow it.
+    if load_gaps.running { @is_stale = true } else { load_gaps() }
     @cut = await Backend.cut(name)
 
     // The count takes a walk of the whole project, so nothing else waits for it.
     @listed_count = (await Backend.list_start(name)).count
     @problem = none
+  }
+
+  // The gaps can be a very long reply, so nothing else waits for them. If they can't be read, the
+  // old ones go, since the table has moved on.
+  action load_gaps() {
+    skip if running
+
+    @report = some(await Backend.gaps(name)) catch _ { none }
+    @are_gaps_unread = @report is none
+    if @are_gaps_unread { @is_stale = true }
   }
 
   <title>"{name}: time-lapse"</title>
@@ -71,6 +83,8 @@ view ProjectScreen(name: Text, from: Int? = none) at "/projects/{name}" {
       <p class="problem" role="alert">{problem}</p>
     } else if @is_disconnected {
       <p class="problem" role="alert">"Reconnecting. This may be out of date."</p>
+    } else if @are_gaps_unread {
+      <p class="problem" role="alert">"The gaps can't be read. Trying again."</p>
     }
     if @report is some(report) {
       if report.received is some(received) {
@@ -96,8 +110,10 @@ view ProjectScreen(name: Text, from: Int? = none) at "/projects/{name}" {
         }
       />
     }
-    if @report is some(report) and report.received is some(received) and @rows is some(rows) {
+    if @report is some(report) and report.received is some(received) {
       <Gaps project={name} gaps={report.gaps} highest={received.last}/>
+    }
+    if @rows is some(rows) and (not rows.entries.is_empty() or @report?.received is not none) {
       <DeflickerTable project={name} rows={rows} is_newest={from is none}/>
     }
   </main>
