@@ -98,6 +98,14 @@ A field keeps what you typed only while its value differs from the saved cut's, 
 
 A refusal is `{"error": CODE, "message": …}`, and a GET of any other address under /api gets 404 `not_found`. A frame may be 256 MiB, a project may have 1,000,000 frames and 16 TiB, and there may be 1,000 projects. Memory may run out first, since all projects share it: a million frames need about 1 GB.
 
+## Limits
+
+- The save that arrives last wins, even from a page that's behind or a request that was delayed.
+- A frame whose file is damaged on disk gets 503, and can't be sent again, so back up the data.
+- There are at most 100 event streams in all.
+- The render list takes no `order`.
+- Without `HOSTS`, another site's page may be able to read the service.
+
 ## What's proved, and what's tested
 
 These are proved for any stored frames, taking the store's library on trust.
