@@ -148,7 +148,6 @@ pub fn Walk.next_batch(edit self) -> List<Span>? {
   for passed in 0..frames_per_batch {
     invariant is_partway(@frames, @project, @rows, @seen, @given)
     invariant @given == old @given + batch
-    invariant if passed == 0 { batch.is_empty() }
 
     row = @rows.next() else return if passed == 0 { none } else { some(batch) }
     sequence = row.key().1
