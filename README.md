@@ -103,7 +103,7 @@ A refusal is `{"error": CODE, "message": …}`, and a GET of any other address u
 - The save that arrives last wins, even from a page that's behind or a request that was delayed.
 - A frame whose file is damaged on disk gets 503, and can't be sent again, so back up the data.
 - There are at most 100 event streams in all.
-- The render list takes no `order`.
+- The render list takes no `order`, and is always in sequence order.
 - Without `HOSTS`, another site's page may be able to read the service.
 
 ## What's proved, and what's tested
