@@ -95,6 +95,15 @@ test "a cut may skip 1,000 ranges, and no more" {
   })
 }
 
+test "a cut's body may be 1 MiB, and no more" {
+  with_tower(() => {
+    save_cut(`{"reach": 5}`.pad_end(1_048_576))
+    reply = put_cut("tower", `{"reach": 6}`.pad_end(1_048_577))
+    expect reply.status() == 413 and reply.text_at("error") == "too_large"
+    expect get_cut().int_at("reach") == 5
+  })
+}
+
 test "a listener hears of each different cut in its project, and of no other" {
   with_tower(() => {
     _ = create_project("bridge")

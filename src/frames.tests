@@ -30,6 +30,18 @@ test "a stored frame comes back byte for byte, even after a power failure" {
   })
 }
 
+test "a frame is a download named for its project and number, and no other address is one" {
+  with_tower(() => {
+    expect send_frame("tower", frame(1)).status() == 201
+    expect fetch(1).header("content-type") == "application/octet-stream"
+    expect fetch(1).header("content-disposition").starts_with(`attachment; filename="tower-1.tlf"`)
+    for number in ["4294967296", "-1", "x"] {
+      reply = anonymous().get("/api/projects/tower/frames/{number}")
+      expect reply.status() == 404 and reply.text_at("error") == "not_found"
+    }
+  })
+}
+
 test "a repeated sequence number is refused, and the first frame is kept" {
   with_tower(() => {
     expect send_frame("tower", frame(7, 1.0, "first pixels")).status() == 201

@@ -3,6 +3,10 @@ import ./helpers { shoot, with_tower }
 
 with scenarios
 
+test "the service says that it's up" {
+  with_tower(() => { expect anonymous().get("/healthz").status() == 200 })
+}
+
 test "a mistyped download gets 404, and not the page" {
   with_tower(() => {
     shoot(7, [0.0])

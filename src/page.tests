@@ -37,6 +37,19 @@ test "an empty server says what to do, and an unknown address says so" {
   })
 }
 
+test "the counts of frames are read again only when the tab comes back" {
+  with_tower(() => {
+    tab = open_tab("/")
+    shoot(1, [0.0, 0.0])
+    wait(10s)
+    expect tab.texts(css(".projects span")) == ["0 frames"]
+
+    tab.hide()
+    tab.show()
+    expect shows_soon(tab, "2 frames")
+  })
+}
+
 fn column(tab: BrowserTab, number: Int) -> List<Text> {
   tab.texts(css("tbody tr > :nth-child({number})"))
 }
@@ -174,6 +187,28 @@ test "whatever befalls the gaps, the rest of the page keeps up, and old gaps don
   })
 }
 
+test "a page that can't read the table stays as it was, under a warning" {
+  with_tower(() => {
+    for sequence in [1, 2, 5] { shoot(sequence, [0.0]) }
+    tab = open_tab("/projects/tower")
+    wait(5s)
+    always_lost = test_server.every_time
+    tab.set_network(:lost_request(always_lost), only: "GET /api/projects/tower/deflicker")
+    shoot(9, [0.0])
+    save_elsewhere(`{"reach": 7}`)
+    wait(10s)
+    expect tab.count(css(".problem")) == 1
+    expect column(tab, 1) == ["5", "2", "1"] and tab.texts(css(".gaps a")) == ["3–4"]
+    expect shows_video(tab, "3 frames", "0.12") and tab.value("Reach (frames)") == "3"
+
+    tab.set_network(:ok)
+    wait(3s)
+    expect tab.count(css(".problem")) == 0
+    expect column(tab, 1) == ["9", "5", "2", "1"] and tab.texts(css(".gaps a")) == ["3–4", "6–8"]
+    expect shows_video(tab, "4 frames", "0.16") and tab.value("Reach (frames)") == "7"
+  })
+}
+
 // How many times the page has been sent the gaps.
 fn read_count(tab: BrowserTab) -> Int { tab.received_text().count(`"missing_count"`) }
 
@@ -236,6 +271,21 @@ test "a long table and a long list of gaps are shown a part at a time" {
     expect tab.count(css(".gaps a")) == 102
     tab.click("1")
     expect column(tab, 1) == ["10", "8", "6", "4", "2", "0"]
+  })
+}
+
+test "an older part of the table stays put as the rest catches up, and so does what's typed" {
+  with_tower(() => {
+    shoot(1, List.filled(60, 0.0))
+    tab = open_tab("/projects/tower")
+    tab.type("Skip frames", "4-")
+    tab.click("Older frames")
+    save_cut(`{"reach": 9}`)
+    shoot(61, [0.0])
+    wait(3s)
+    expect column(tab, 1) == List.filled_by(10, i => "{10 - i}")
+    expect tab.is_visible("61 frames received (1–61), 0 missing")
+    expect tab.value("Reach (frames)") == "9" and tab.value("Skip frames") == "4-"
   })
 }
 
@@ -464,6 +514,19 @@ test "ranges that I spelled another way follow the saved cut, so my save erases 
     tab.type("Reach (frames)", "5")
     tab.click("Save the cut")
     expect saved_cut().contains("\"skip\":[{more_ranges}],\"every\":0,\"reach\":5,")
+  })
+}
+
+test "the same ranges in another order are my own choice, which is kept and saved" {
+  with_tower(() => {
+    tab = open_tab("/projects/tower")
+    save_elsewhere(`{"skip": [{"first": 7, "last": 7}, {"first": 9, "last": 9}]}`)
+    tab.type("Skip frames", "9, 7")
+    save_elsewhere(`{"skip": [{"first": 3, "last": 3}]}`)
+    expect tab.value("Skip frames") == "9, 7"
+
+    tab.click("Save the cut")
+    expect saved_cut().contains(`"skip":[{"first":9,"last":9},{"first":7,"last":7}]`)
   })
 }
 

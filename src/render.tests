@@ -243,6 +243,18 @@ test "a page has 1,000 entries by default, and a bad one or an unknown project i
   })
 }
 
+test "the list takes no order, and a late frame moves the positions after it" {
+  with_tower(() => {
+    shoot(1, List.filled(6, 0.0))
+    expect sequences("limit=3&order=descending") == [1, 2, 3]
+    expect read_page("limit=3&order=descending") is api.RenderPage { count: 6, next: some(4), .. }
+
+    shoot(0, [0.0])
+    expect sequences("from=4&limit=3") == [3, 4, 5]
+    expect read_page("from=4&limit=3") is api.RenderPage { count: 7, next: some(7), .. }
+  })
+}
+
 test "the CSV is a download, with nothing rounded" {
   with_tower(() => {
     tiniest = 1.0 / 16_777_216.0
@@ -255,6 +267,18 @@ test "the CSV is a download, with nothing rounded" {
     expect reply.body.lines()[1..].map(line => line.cut_last(',').1?.to_float())
       == [tiniest / 2.0, -tiniest / 2.0, 0.0, 0.0, 131_008.0].map(it => some(it))
     expect get("bridge/render.csv").status() == 404
+  })
+}
+
+test "the CSV writes a tiny number with an exponent" {
+  with_tower(() => {
+    shoot_at(1, "2027-01-15T08:00:00", 0.0)
+    shoot_at(2, "2027-01-15T08:00:00", 1.0 / 16_777_216.0)
+    expect get("tower/render.csv").body
+      == heading
+        + "1,1,2027-01-15T08:00:00.000Z,0,2.9802322387695312e-8,2.9802322387695312e-8\n"
+        + "2,2,2027-01-15T08:00:00.000Z,5.960464477539063e-8,2.9802322387695312e-8,"
+        + "-2.9802322387695312e-8\n"
   })
 }
 
