@@ -42,13 +42,10 @@ fn Fields.of(cut: Cut) -> Fields {
 
 // The boxes can't show the order of `saved`'s weekdays, so the same days are saved as they were.
 fn Fields.to_cut(self, saved: Cut) -> Cut {
-  if skip_text.has_unclear_comma(@skip) {
-    advice = "Write 1050 without a comma, and put a space after each comma between frames."
-    fail calls.invalid(advice, field: "skip")
+  ranges = skip_text.parse(@skip) catch mistake {
+    fail calls.invalid(mistake.advice, field: "skip")
   }
 
-  ranges = skip_text.parse(@skip)
-    else fail calls.invalid("Write numbers or rising ranges, as in 7, 120-180.", field: "skip")
   skip = SkipRanges.of(ranges) else fail calls.invalid("Use at most 1,000 ranges.", field: "skip")
   ticked = in_week_order(@weekdays)
   Cut {
@@ -127,9 +124,8 @@ pub view CutForm(project: Str, saved: Cut, on.saved: Cut) {
       renew("end")
     }
 
-    if follows(skip_text.parse(@draft.skip.text()), was.skip, now.skip) {
-      @draft.skip.set(shown.skip)
-    }
+    ranges = some(skip_text.parse(@draft.skip.text())) catch _ { none }
+    if follows(ranges, was.skip, now.skip) { @draft.skip.set(shown.skip) }
 
     if follows(@draft.every.value(), was.every, now.every) { @draft.every.set(shown.every) }
     if follows(@draft.reach.value(), was.reach, now.reach) { @draft.reach.set(shown.reach) }

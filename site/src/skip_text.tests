@@ -1,6 +1,6 @@
-expect parse(" ") == some([])
-expect parse("9 - 12,7\n3–4, ").map(ranges => format(ranges)) == "9-12, 7, 3-4"
-expect ["5-4", "-4", "4-", "1 2", "1-2-3", "x", "4294967296"].all(text => parse(text) is none)
+expect parse(" ") == []
+expect format(parse("9 - 12,7\n3–4, ")) == "9-12, 7, 3-4"
+expect parse(each("5-4", "-4", "4-", "1 2", "1-2-3", "x", "4294967296")) fails :not_a_range
 
 test "any ranges read back as they were" (ranges: List<SkipRange>) {
   expect parse(format(ranges)) == ranges
@@ -31,5 +31,5 @@ test "however numbers are grouped and separated, I get the frames that I meant o
     if i > 0 and written[i - 1].then is :comma and begins_with_three_digits { is_clear = false }
   }
 
-  expect parse(text) == if is_clear { some(meant) } else { none }
+  if is_clear { expect parse(text) == meant } else { expect parse(text) fails :unclear_comma }
 }
