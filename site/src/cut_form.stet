@@ -1,9 +1,7 @@
 // The form that changes a project's cut.
-import calls { CallError }
+import calls
 import editing { Draft }
-import json
 import time { Date }
-import ../../share/api
 import ../../share/cut { ClockTime, Cut, Every, Reach, SkipRanges, UtcOffset, Weekday, Weekdays }
 import ./backend { Backend }
 import ./skip_text
@@ -60,13 +58,6 @@ fn Fields.to_cut(self, saved: Cut) -> Cut {
     reach: @reach,
     full_windows: @full_windows,
   }
-}
-
-// Puts the server's refusal beside the field that it names, whose name begins its message.
-fn explained(error: CallError) -> CallError {
-  refusal = json.try_decode<api.Refusal>(error.reply else "") else return copy error
-  field = refusal.field else return copy error
-  calls.invalid(refusal.message.trim_prefix("{field}: "), field)
 }
 
 // Whether a field follows its saved value from `was` to `now`. `typed` is the value that it has, or
@@ -146,7 +137,7 @@ pub view CutForm(project: Str, saved: Cut, on.saved: Cut) {
   fn save(_checked: Fields) {
     fields = @draft.value() else panic("the form lets only fields that fit through")
     cut = await Backend.save_cut(project, fields.to_cut(saved)) catch error {
-      fail explained(error)
+      fail backend.beside_field(error)
     }
 
     @draft.set(Fields.of(cut))

@@ -1,6 +1,4 @@
 // The first screen, which lists the projects and adds one.
-import calls
-import json
 import tab
 import ../../share/api { Project, ProjectName }
 import ./backend { Backend }
@@ -33,11 +31,7 @@ view ProjectsScreen() at "/" {
     on_exit(() => @attempt_count += 1)
 
     await Backend.create_project(name) catch error {
-      if error.reply is some(reply) and json.try_decode<api.Refusal>(reply) is some(refusal) {
-        fail calls.invalid(refusal.message, field: "name")
-      }
-
-      fail error
+      fail backend.beside_field(error, usual_field: "name")
     }
   }
 
