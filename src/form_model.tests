@@ -4,8 +4,8 @@
 import test_tabs { BrowserTab, open_tab }
 import server/scenarios
 import ../share/cut { Weekday }
-import ./helpers { save_cut, with_tower }
-import ./page { save_elsewhere, saved_cut, ticked_days }
+import ./helpers { save_cut, saved_cut, with_tower }
+import ./page_helpers { save_elsewhere, ticked_days }
 
 with scenarios, test_tabs
 

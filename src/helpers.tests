@@ -44,6 +44,8 @@ pub fn put_cut(project: Str, cut: Str) -> Reply {
 
 pub fn save_cut(cut: Str) { expect put_cut("tower", cut).status() == 200 }
 
+pub fn saved_cut() -> Text { anonymous().get("/api/projects/tower/cut").body }
+
 // Working hours, an hour east of Greenwich, with any more fields that are given.
 pub fn working_cut(more: Str = "") -> Text {
   hours = `{"utc_offset": 60, "weekdays": ["mon", "tue", "wed", "thu", "fri"], `
