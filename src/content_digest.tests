@@ -2,7 +2,7 @@ import codec
 import sha256
 import tasks
 import server/scenarios { anonymous, count_files_containing, kill, Reply, start, write_bytes }
-import ./helpers { create_project, frame, with_tower }
+import ./helpers { create_project, frame, get, upload_head, with_tower }
 
 with scenarios
 
@@ -19,9 +19,7 @@ fn upload(project: Str, bytes: [u8], digest: Str) -> Reply {
 
 fn refusal(reply: Reply) -> Text { "{reply.status()} {reply.text_at("error")}" }
 
-fn frame_count() -> Int {
-  anonymous().get("/api/projects/tower/gaps").int_at("frame_count")
-}
+fn frame_count() -> Int { get("tower/gaps").int_at("frame_count") }
 
 test "a damaged upload is refused, and its number stays free" {
   with_tower(() => {
@@ -33,7 +31,7 @@ test "a damaged upload is refused, and its number stays free" {
     expect frame_count() == 0
 
     expect upload("tower", right_frame, right_digest).status() == 201
-    expect anonymous().get("/api/projects/tower/frames/1").bytes() == right_frame
+    expect get("tower/frames/1").bytes() == right_frame
     expect refusal(upload("tower", damaged_frame, right_digest)) == "409 duplicate_sequence"
   })
 }
@@ -97,13 +95,12 @@ test "a frame is stored just if it matches every SHA-256 that's sent with it" (
       .map(it => it.text.replace("RIGHT", unpadded_sha256(meant)))
       .join(joint.text)
       .replace("WRONG", unpadded_sha256("other bytes"))
-    head = "POST /api/projects/tower/frames HTTP/1.1\r\nhost: 127.0.0.1\r\n"
-      + "content-digest: {digest}\r\ncontent-length: {sent.size}\r\n\r\n"
+    head = upload_head("content-digest: {digest}\r\ncontent-length: {sent.size}")
     reply = write_bytes("camera", concat([head, sent]), 1s).bytes()
 
     if entries.all(it => it.says is :nothing or (it.says is :its_sha256 and damage is none)) {
       expect reply.starts_with("HTTP/1.1 201 ")
-      expect anonymous().get("/api/projects/tower/frames/1").bytes() == sent
+      expect get("tower/frames/1").bytes() == sent
     } else {
       expect reply.starts_with("HTTP/1.1 400 ") and reply.contains(`"error":"bad_digest"`)
       expect frame_count() == 0 and count_files_containing("TLF1") == 0
@@ -130,6 +127,6 @@ test "when a damaged upload races the right one, the right one is kept" {
     )
 
     expect statuses[0] is 400 | 409 and statuses[1] == 201
-    expect anonymous().get("/api/projects/tower/frames/1").bytes() == right_frame
+    expect get("tower/frames/1").bytes() == right_frame
   })
 }

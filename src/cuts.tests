@@ -1,12 +1,8 @@
 import tasks
 import server/scenarios { anonymous, power_loss, start, wait }
-import ./helpers { create_project, put_cut, save_cut, with_tower, working_cut }
+import ./helpers { create_project, get, put_cut, save_cut, saved_cut, with_tower, working_cut }
 
 with scenarios
-
-fn get_cut(project: Str = "tower") -> scenarios.Reply {
-  anonymous().get("/api/projects/{project}/cut")
-}
 
 const default_cut = `{"utc_offset":0,"first_day":null,"last_day":null,`
   + `"weekdays":["mon","tue","wed","thu","fri","sat","sun"],`
@@ -15,7 +11,7 @@ const default_cut = `{"utc_offset":0,"first_day":null,"last_day":null,`
 test "a cut comes back as it was sent, even after a power failure, until it's replaced whole" {
   with_tower(() => {
     _ = create_project("bridge")
-    expect get_cut().body == default_cut
+    expect saved_cut() == default_cut
 
     whole = `{"utc_offset":-720,"first_day":"2027-03-05","last_day":"2027-03-05",`
       + `"weekdays":["sun","mon","sun"],"start":"23:59","end":"06:05",`
@@ -26,19 +22,19 @@ test "a cut comes back as it was sent, even after a power failure, until it's re
 
     power_loss()
     start([])
-    expect get_cut().body == whole and get_cut("bridge").body == default_cut
+    expect saved_cut() == whole and get("bridge/cut").body == default_cut
 
     expect put_cut("tower", `{"last_day": null}`).body == default_cut
-    expect get_cut().body == default_cut
+    expect saved_cut() == default_cut
   })
 }
 
 test "an unknown project has no cut, and can't be given one" {
   with_tower(() => {
-    expect get_cut("bridge").status() == 404
+    expect get("bridge/cut").status() == 404
     for cut in [`{"reach": 5}`, `{"reach": 101}`] { expect put_cut("bridge", cut).status() == 404 }
     _ = create_project("bridge")
-    expect get_cut("bridge").body == default_cut
+    expect get("bridge/cut").body == default_cut
   })
 }
 
@@ -82,7 +78,7 @@ test "a bad cut gets 400 naming its field, and changes nothing" {
     ] {
       reply = put_cut("tower", cut)
       expect reply.status() == 400 and reply.text_at("field") == field
-      expect get_cut().body == saved
+      expect saved_cut() == saved
     }
   })
 }
@@ -100,7 +96,7 @@ test "a cut's body may be 1 MiB, and no more" {
     save_cut(`{"reach": 5}`.pad_end(1_048_576))
     reply = put_cut("tower", `{"reach": 6}`.pad_end(1_048_577))
     expect reply.status() == 413 and reply.text_at("error") == "too_large"
-    expect get_cut().int_at("reach") == 5
+    expect get("tower/cut").int_at("reach") == 5
   })
 }
 
@@ -126,7 +122,7 @@ test "of two cuts that are saved at once, one is kept whole" {
   with_tower(() => {
     cuts = [`{"reach": 1}`, `{"every": 5}`]
     replies = simulate(only: [], () => tasks.map_index(2, i => put_cut("tower", cuts[i])))
-    kept = get_cut().body
+    kept = saved_cut()
     expect replies.all(reply => reply.status() == 200)
     expect replies.count(reply => reply.body == kept) == 1
   })
@@ -138,7 +134,7 @@ test "whatever fails, an acknowledged cut is kept, and any other is kept whole o
     earlier = put_cut("tower", `{"reach": 1}`).body
     reply = simulate(() => put_cut("tower", new))
     wait(10s)  // A save whose connection broke may still be on its way to the disk.
-    kept = get_cut().body
+    kept = saved_cut()
     expect kept == new or (kept == earlier and reply.end is not :status(200))
   })
 }

@@ -5,13 +5,11 @@ import tasks
 import server/scenarios {
   anonymous, close, count_files_containing, power_loss, set_disk_fault, wait, write_bytes,
 }
-import ./helpers { create_project, frame, send_frame, with_tower }
+import ./helpers { create_project, frame, get, send_frame, upload_head, with_tower }
 
 with scenarios
 
-fn fetch(sequence: Int) -> scenarios.Reply {
-  anonymous().get("/api/projects/tower/frames/{sequence}")
-}
+fn fetch(sequence: Int) -> scenarios.Reply { get("tower/frames/{sequence}") }
 
 test "a stored frame comes back byte for byte, even after a power failure" {
   with_tower(() => {
@@ -36,7 +34,7 @@ test "a frame is a download named for its project and number, and no other addre
     expect fetch(1).header("content-type") == "application/octet-stream"
     expect fetch(1).header("content-disposition").starts_with(`attachment; filename="tower-1.tlf"`)
     for number in ["4294967296", "-1", "x"] {
-      reply = anonymous().get("/api/projects/tower/frames/{number}")
+      reply = get("tower/frames/{number}")
       expect reply.status() == 404 and reply.text_at("error") == "not_found"
     }
   })
@@ -111,9 +109,7 @@ test "a malformed frame, or one for an unknown project, is refused with the reas
 
 // Opens a connection, and sends everything that comes before an upload's body.
 fn begin_upload(size: Int) {
-  head =
-    "POST /api/projects/tower/frames HTTP/1.1\r\nhost: 127.0.0.1\r\ncontent-length: {size}\r\n\r\n"
-  _ = write_bytes("camera", head, 1s)
+  _ = write_bytes("camera", upload_head("content-length: {size}"), 1s)
 }
 
 test "a frame that arrives a byte at a time is stored whole" {
@@ -197,7 +193,7 @@ test "whatever fails, the gaps are those of the frames that were stored" {
     for sequence in [1, 3, 4] { expect fetch(sequence).bytes() == frame(sequence) }
     expect if is_stored { fetch(2).bytes() == risky } else { fetch(2).status() == 404 }
 
-    gaps = anonymous().get("/api/projects/tower/gaps").json_at("gaps")
+    gaps = get("tower/gaps").json_at("gaps")
     expect gaps == if is_stored { "[]" } else { `[{"first":2,"last":2}]` }
   })
 }
@@ -229,8 +225,7 @@ test "an upload that fails has its file removed" {
 test "a frame that's sent in chunks is stored only if its last chunk arrives" {
   with_tower(() => {
     bytes = frame(7, 1.5)
-    head = "POST /api/projects/tower/frames HTTP/1.1\r\nhost: 127.0.0.1\r\n"
-      + "transfer-encoding: chunked\r\n\r\n"
+    head = upload_head("transfer-encoding: chunked")
     unfinished = concat([head, "{bytes.size.hex(2)}\r\n", bytes, "\r\n"])
 
     // Nothing in a frame says how long it is, so this one would look whole.

@@ -2,6 +2,7 @@
 // clock.
 import half { F16 }
 import json
+import net
 import time
 import server/scenarios { Reply, anonymous }
 import ./frame_format
@@ -13,6 +14,20 @@ pub fn create_project(name: Str) -> Reply {
   anonymous().post("/api/projects", json.object().put("name", name).finish())
 }
 
+// Reads one of a project's addresses, such as "tower/gaps".
+pub fn get(path: Str) -> Reply { anonymous().get("/api/projects/{path}") }
+
+// Like `get`, but it runs `meanwhile` after the first bytes, so a long reply has to wait partway
+// through. Returns the body, which has no chunks in HTTP/1.0.
+pub fn get_with_pause(path: Str, meanwhile: fn()) -> List<u8> {
+  connection = net.connect("127.0.0.1", scenarios.port)
+  connection.add("GET /api/projects/{path} HTTP/1.0\r\nhost: 127.0.0.1\r\n\r\n")
+  var received = connection.next() else panic("the reply didn't begin")
+  meanwhile()
+  while connection.next() is some(bytes) { received.extend(bytes) }
+  copy (received.cut_bytes("\r\n\r\n").1 else panic("the reply's head didn't end"))
+}
+
 // A frame that was shot `sequence` minutes after 2027-01-15 08:00 UTC.
 pub fn frame(sequence: Int, stops: F64 = 0.0, pixels: [u8] = "pixels") -> List<u8> {
   capture_ms = 1_800_000_000_000 + sequence % 1_000_000 * 60_000
@@ -21,6 +36,11 @@ pub fn frame(sequence: Int, stops: F64 = 0.0, pixels: [u8] = "pixels") -> List<u
 
 pub fn send_frame(project: Str, bytes: [u8]) -> Reply {
   anonymous().call_with_bytes("POST", "/api/projects/{project}/frames", bytes)
+}
+
+// All that comes before the body of an upload to "tower", for a test that sends the bytes itself.
+pub fn upload_head(headers: Str) -> Text {
+  "POST /api/projects/tower/frames HTTP/1.1\r\nhost: 127.0.0.1\r\n{headers}\r\n\r\n"
 }
 
 // Runs the scene on a server that has one empty project, called "tower".
@@ -44,7 +64,7 @@ pub fn put_cut(project: Str, cut: Str) -> Reply {
 
 pub fn save_cut(cut: Str) { expect put_cut("tower", cut).status() == 200 }
 
-pub fn saved_cut() -> Text { anonymous().get("/api/projects/tower/cut").body }
+pub fn saved_cut() -> Text { get("tower/cut").body }
 
 // Working hours, an hour east of Greenwich, with any more fields that are given.
 pub fn working_cut(more: Str = "") -> Text {

@@ -4,7 +4,7 @@ import tasks
 import server/attachments
 import server/saved_state
 import server/scenarios { anonymous, count_files_containing, kill, start, wait }
-import ./helpers { create_project, frame, send_frame }
+import ./helpers { create_project, frame, get, send_frame }
 import ./main as server
 import ./state { store_options }
 
@@ -64,7 +64,7 @@ test "a frame too many gets 507, and leaves the frames and the gaps as they were
     // It would have begun the project, filled part of its gap, or opened another.
     extra = sized_frame(each(0, 4, 9), 30, "refused")
     expect_refusal(507, "too_many_files", () => send_frame("tower", extra))
-    expect anonymous().get("/api/projects/tower/gaps").json_at("gaps") == `[{"first":4,"last":5}]`
+    expect get("tower/gaps").json_at("gaps") == `[{"first":4,"last":5}]`
 
     // An uploader that retries can still learn that its frame is stored.
     expect send_frame("tower", sized_frame(6, 30)).status() == 409
@@ -83,7 +83,7 @@ test "a byte too many gets 403, and leaves the frames and the gaps as they were"
     // One is larger than the room that's left, and the other than a whole project's.
     extra = sized_frame(4, each(201, 1_001), "refused")
     expect_refusal(403, "over_quota", () => send_frame("tower", extra))
-    expect anonymous().get("/api/projects/tower/gaps").json_at("gaps") == `[{"first":3,"last":5}]`
+    expect get("tower/gaps").json_at("gaps") == `[{"first":3,"last":5}]`
 
     // The refusals took neither the number nor any room.
     expect send_frame("tower", sized_frame(4, 200)).status() == 201
@@ -106,7 +106,7 @@ test "of three uploads that race for a project's last room, only one is stored" 
       simulate(only: [], () => tasks.map_index(3, i => send_frame("tower", rivals[i]).status()))
     expect statuses.sorted() == [201, refusal, refusal]
     for i, status in statuses {
-      reply = anonymous().get("/api/projects/tower/frames/{4 + i}")
+      reply = get("tower/frames/{4 + i}")
       expect if status == 201 { reply.bytes() == rivals[i] } else { reply.status() == 404 }
     }
 

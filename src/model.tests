@@ -3,13 +3,13 @@
 // are worked out from SPEC.md and README.md alone, in stops, and with none of the server's code.
 import json
 import time { Date }
-import server/scenarios { anonymous, power_loss, start }
+import server/scenarios { power_loss, start }
 import server/store
 import ../share/api { Span }
 import ../share/cut { ClockTime, Cut, Every, MinuteOfDay, SkipRange, UtcOffset, Weekday }
 import ./exposure
 import ./frame_format
-import ./helpers { create_project, put_cut, send_frame, with_server }
+import ./helpers { create_project, get, put_cut, send_frame, with_server }
 import ./render_list
 import ./state { fake_frame, Frames, StoredFrame }
 
@@ -199,10 +199,6 @@ fn plain_list(shots: [Shot], cut: Cut) -> List<api.RenderEntry> {
   entries
 }
 
-fn get(site: Site, path: Str) -> scenarios.Reply {
-  anonymous().get("/api/projects/{site.project}/{path}")
-}
-
 fn play(steps: [Step]) {
   with_server(() => {
     for site in Site.all { expect create_project(site.project).status() == 201 }
@@ -230,19 +226,20 @@ fn play(steps: [Step]) {
 
       for site in Site.all {
         shots = kept.filter(shot => shot.site == site)
-        expect json.decode<api.GapReport>(get(site, "gaps").body) == plain_report(shots)
-        expect json.decode<api.TablePage>(get(site, "deflicker").body).entries == plain_table(shots)
+        expect json.decode<api.GapReport>(get("{site.project}/gaps").body) == plain_report(shots)
+        expect json.decode<api.TablePage>(get("{site.project}/deflicker").body).entries
+          == plain_table(shots)
 
         cut = cuts.get(site) else Cut {}
         entries = plain_list(shots, cut)
-        expect json.decode<Cut>(get(site, "cut").body) == cut
-        expect json.decode<api.RenderPage>(get(site, "render").body)
+        expect json.decode<Cut>(get("{site.project}/cut").body) == cut
+        expect json.decode<api.RenderPage>(get("{site.project}/render").body)
           == api.RenderPage { count: entries.size, entries, next: none }
       }
     }
 
     for shot in kept {
-      expect get(shot.site, "frames/{shot.sequence}").bytes() == shot.bytes()
+      expect get("{shot.site.project}/frames/{shot.sequence}").bytes() == shot.bytes()
     }
   })
 }

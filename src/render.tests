@@ -1,11 +1,11 @@
 import json
-import net
-import server/scenarios { Reply, anonymous, kill, start }
-import ./helpers { put_cut, save_cut, shoot, shoot_at, with_long_weekend, with_tower, working_cut }
+import server/scenarios { kill, start }
+import ./helpers {
+  get, get_with_pause, put_cut, save_cut, shoot, shoot_at, with_long_weekend, with_tower,
+  working_cut,
+}
 
 with scenarios
-
-fn get(path: Str) -> Reply { anonymous().get("/api/projects/{path}") }
 
 fn read_page(query: Str = "") -> api.RenderPage {
   json.decode<api.RenderPage>(get("tower/render?{query}").body)
@@ -290,13 +290,11 @@ test "the CSV is the list at one moment, though a frame and a cut arrive as it's
     before = get("tower/render.csv").body
     expect before.lines().size == 3_002
 
-    // HTTP/1.0 has no chunks. The server soon has to wait, since this reads just the first bytes.
-    connection = net.connect("127.0.0.1", scenarios.port)
-    connection.add("GET /api/projects/tower/render.csv HTTP/1.0\r\nhost: 127.0.0.1\r\n\r\n")
-    var received = connection.next() else panic("the download didn't begin")
-    shoot(3_000, [9.0])
-    save_cut(`{"reach": 0}`)
-    while connection.next() is some(bytes) { received.extend(bytes) }
-    expect received.cut_bytes("\r\n\r\n").1 == before.bytes
+    paused = get_with_pause("tower/render.csv", () => {
+      shoot(3_000, [9.0])
+      save_cut(`{"reach": 0}`)
+    })
+
+    expect paused == before.bytes
   })
 }

@@ -1,14 +1,11 @@
 import json
-import net
 import tasks
-import server/scenarios { Reply, anonymous }
+import server/scenarios { anonymous }
 import server/store
-import ./helpers { create_project, frame, send_frame, shoot, with_tower }
+import ./helpers { create_project, frame, get, get_with_pause, send_frame, shoot, with_tower }
 import ./state { fake_frame }
 
 with scenarios
-
-fn get(path: Str) -> Reply { anonymous().get("/api/projects/{path}") }
 
 test "gaps open, split and close as frames arrive in any order" {
   with_tower(() => {
@@ -46,13 +43,11 @@ test "a long list of gaps is from one moment, though frames arrive as it's being
     reply = get("tower/gaps")
     expect reply.header("content-type") == "application/json" and reply.body == expected
 
-    // HTTP/1.0 has no chunks. The server soon has to wait, since this reads just the first bytes.
-    connection = net.connect("127.0.0.1", scenarios.port)
-    connection.add("GET /api/projects/tower/gaps HTTP/1.0\r\nhost: 127.0.0.1\r\n\r\n")
-    var received = connection.next() else panic("the reply didn't begin")
-    for late in [first + 6_498, first + 7_000] { shoot(late, [0.0]) }
-    while connection.next() is some(bytes) { received.extend(bytes) }
-    expect received.cut_bytes("\r\n\r\n").1 == expected.bytes
+    paused = get_with_pause("tower/gaps", () => {
+      for late in [first + 6_498, first + 7_000] { shoot(late, [0.0]) }
+    })
+
+    expect paused == expected.bytes
   })
 }
 
