@@ -2,7 +2,7 @@
 import test_tabs { BrowserTab, css, open_tab }
 import server/scenarios { becomes_true, wait }
 import ./helpers {
-  put_cut, save_cut, saved_cut, shoot, shoot_at, with_long_weekend, with_tower, working_cut,
+  save_cut, saved_cut, shoot, shoot_at, with_long_weekend, with_tower, working_cut,
 }
 import ./page_helpers { save_elsewhere, shows_soon, shows_video, ticked_days }
 
@@ -246,14 +246,7 @@ test "the box for full windows stays ticked until it's saved, and then follows t
     expect saved_cut().contains(`"full_windows":false`)
 
     tab.click("Save the cut")
-    saved = saved_cut()
-    expect saved.contains(`"full_windows":true`)
-    for bad in [`"yes"`, "1", "null"] {
-      reply = put_cut("tower", "\{\"full_windows\": {bad}}")
-      expect reply.status() == 400 and reply.text_at("field") == "full_windows"
-      expect saved_cut() == saved
-    }
-
+    expect saved_cut().contains(`"full_windows":true`)
     wait(5s)
     expect tab.is_checked("Full windows")
     save_cut(`{}`)

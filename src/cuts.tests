@@ -47,7 +47,8 @@ fn cut_with_ranges(count: Int) -> Text {
 
 test "a bad cut gets 400 naming its field, and changes nothing" {
   with_tower(() => {
-    saved = put_cut("tower", working_cut()).body
+    save_cut(working_cut(each("", `"full_windows": true`)))
+    saved = saved_cut()
     for (cut, field) in [
       (`{"reach": 101}`, "reach"),
       (`{"reach": -1}`, "reach"),

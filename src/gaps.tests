@@ -47,23 +47,14 @@ test "the gaps are those that a search of every number finds" (drawn: List<u8>) 
   expect found.missing_count == missing_count and found.frame_count == Set.of(sequences).size
 }
 
-// A server whose memory is full gives a request only about 1% of it.
-test "the gaps of a long shoot are found in little memory" {
-  var frames: Frames = store.Table()
-  for sequence in 0..20_000 {
-    if sequence != 7 { frames.put(("tower", sequence), fake_frame()) }
-  }
-
-  found = tasks.isolated(limits: tasks.Limits { memory: 128 << 10 }, () => report(frames, "tower"))
-  expect found.gaps == [Span { first: 7, last: 7 }] and found.frame_count == 19_999
-}
-
-// Each frame is followed by as many missing numbers as the next of `holes` says, round and round.
-test "any shoot's gaps are read in little memory, however many it has" (holes: [u8; 3]) {
+// Whether 20,000 frames' totals and gaps are read rightly in little memory, since a server whose
+// memory is full gives a request only about 1% of it. `missing_after` says how many numbers are
+// missing after each frame.
+fn is_read_in_little_memory(missing_after: fn(Int) -> Int) -> Bool {
   var frames: Frames = store.Table(), sequence = 0, expected = sha256.Sha256.new()
   for i in 0..20_000 {
     frames.put(("tower", sequence), fake_frame())
-    missing = Int(holes[i % 3])
+    missing = missing_after(i)
     if missing > 0 and i < 19_999 { expected.add("{sequence + 1}-{sequence + missing},") }
     sequence += missing + 1
   }
@@ -74,8 +65,14 @@ test "any shoot's gaps are read in little memory, however many it has" (holes: [
       for gap in batch { hash.add("{gap.first}-{gap.last},") }
     }
 
-    hash.digest()
+    (totals(frames, "tower").frame_count, hash.digest())
   })
 
-  expect found == expected.digest()
+  found == (20_000, expected.digest())
+}
+
+expect is_read_in_little_memory(i => Int(i == 6))  // Only number 7 is missing.
+
+test "any shoot's gaps are read in little memory, however many it has" (holes: [u8; 3]) {
+  expect is_read_in_little_memory(i => Int(holes[i % 3]))
 }
