@@ -5,11 +5,18 @@ It takes several minutes. After `stet build`, run `slow/full_memory.py tmp/main`
 """
 import itertools
 import json
+import sys
 from concurrent.futures import ThreadPoolExecutor
+from pathlib import Path
 
+sys.path.insert(0, str(Path(__file__).resolve().parent.parent / "test"))
 from service import Service, frame
 
 UPLOADERS = 16
+
+
+def shot(sequence):
+    return frame(sequence, sequence % 7)
 
 
 def upload_until_full(service, numbers):
@@ -17,7 +24,7 @@ def upload_until_full(service, numbers):
     accepted = []
     with service.connect() as connection:
         for sequence in numbers:
-            status, body = connection.call("POST", "/api/projects/tower/frames", frame(sequence))
+            status, body = connection.call("POST", "/api/projects/tower/frames", shot(sequence))
             if status != 201:
                 assert (status, json.loads(body)["error"]) == (507, "memory"), (status, body)
                 return accepted
@@ -48,7 +55,7 @@ def check_every_read(service, stored):
     lines = service.get("/api/projects/tower/render.csv").splitlines()[1:]
     assert [int(line.split(b",")[1]) for line in lines] == stored
 
-    assert service.get(f"/api/projects/tower/frames/{stored[-1]}") == frame(stored[-1])
+    assert service.get(f"/api/projects/tower/frames/{stored[-1]}") == shot(stored[-1])
     with service.connect() as connection:
         connection.request("GET", "/api/projects/tower/events")
         assert b"event: changed\n" in itertools.islice(connection.getresponse(), 10)
@@ -56,7 +63,7 @@ def check_every_read(service, stored):
 
 def fill_and_check(period):
     """Leaves out one number in every `period`."""
-    with Service(STET_MEMORY="128M") as service:
+    with Service(sys.argv[1], STET_MEMORY="128M") as service:
         service.create_project("tower")
         shares = [
             (n + n // (period - 1) for n in itertools.count(first, UPLOADERS))
@@ -67,7 +74,7 @@ def fill_and_check(period):
             stored = sorted(itertools.chain(*accepted))
 
         check_every_read(service, stored)
-        service.restart()
+        service.kill_and_restart()
         check_every_read(service, stored)
         print(f"All {len(stored)} frames can be read, with one number in {period} missing.")
 

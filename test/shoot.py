@@ -10,57 +10,20 @@ frame is refused.
 import base64
 import csv
 import hashlib
-import http.client
 import json
 import os
 import random
 import statistics
 import struct
-import subprocess
 from concurrent.futures import ThreadPoolExecutor
-from contextlib import closing
 from datetime import datetime, timedelta
+
+from service import Service, capture_ms, frame
 
 FRAME_COUNT = int(os.environ.get("FRAMES", 3000))
 MAX_FRAME_BYTES = 256 << 20
 MAX_FRAME_COUNT = 1_000_000
 UPLOADERS = 16
-
-
-def start():
-    server = subprocess.Popen([os.environ["PROGRAM"]], stdout=subprocess.PIPE)
-    assert server.stdout.readline(), "the server didn't start"
-    return server
-
-
-def connect():
-    return closing(http.client.HTTPConnection("127.0.0.1", int(os.environ["PORT"]), timeout=120))
-
-
-def call(method, path, body=None, headers={}):
-    with connect() as connection:
-        connection.request(method, path, body, headers)
-        reply = connection.getresponse()
-        return reply.status, reply.read()
-
-
-def get_json(path):
-    status, body = call("GET", path)
-    assert status == 200, (path, status, body)
-    return json.loads(body)
-
-
-def create_project(name):
-    body = json.dumps({"name": name})
-    assert call("POST", "/api/projects", body, {"content-type": "application/json"})[0] == 201
-
-
-def capture_ms(sequence):
-    return 1_800_000_000_000 + sequence * 20_001
-
-
-def frame(sequence, stops, pixels=b"pixels"):
-    return struct.pack(">4sIQe", b"TLF1", sequence, capture_ms(sequence), stops) + pixels
 
 
 def plan_runs(rng):
@@ -76,19 +39,18 @@ def plan_runs(rng):
     return runs
 
 
-def upload_all(shots):
-    with connect() as connection:
+def upload_all(service, shots):
+    with service.connect() as connection:
         for sequence, stops in shots:
-            connection.request("POST", "/api/projects/tower/frames", frame(sequence, stops))
-            reply = connection.getresponse()
-            body = reply.read()
-            assert reply.status == 201, (reply.status, body)
+            shot = frame(sequence, stops)
+            status, body = connection.call("POST", "/api/projects/tower/frames", shot)
+            assert status == 201, (status, body)
 
 
-def check_reports(runs):
+def check_reports(service, runs):
     gaps = [{"first": a[-1][0] + 1, "last": b[0][0] - 1} for a, b in zip(runs, runs[1:])]
     first, last = runs[0][0][0], runs[-1][-1][0]
-    assert get_json("/api/projects/tower/gaps") == {
+    assert service.get_json("/api/projects/tower/gaps") == {
         "frame_count": FRAME_COUNT,
         "missing_count": last - first + 1 - FRAME_COUNT,
         "received": {"first": first, "last": last},
@@ -103,14 +65,14 @@ def check_reports(runs):
 
     table, cursor = [], 0
     while cursor is not None:
-        page = get_json(f"/api/projects/tower/deflicker?limit=10000&from={cursor}")
+        page = service.get_json(f"/api/projects/tower/deflicker?limit=10000&from={cursor}")
         table += [(e["sequence"], e["exposure"], e["median"], e["correction"]) for e in page["entries"]]
         cursor = page["next"]
     assert table == expected
 
 
-def save_cut(cut):
-    status, body = call("PUT", "/api/projects/tower/cut", json.dumps(cut, indent=4))
+def save_cut(service, cut):
+    status, body = service.call("PUT", "/api/projects/tower/cut", json.dumps(cut, indent=4))
     assert status == 200, (status, body)
 
 
@@ -159,41 +121,41 @@ def plain_list(runs, cut):
     return rows
 
 
-def check_list(runs):
-    expected = plain_list(runs, get_json("/api/projects/tower/cut"))
-    status, body = call("GET", "/api/projects/tower/render.csv")
-    assert status == 200, (status, body)
+def check_list(service, runs):
+    expected = plain_list(runs, service.get_json("/api/projects/tower/cut"))
+    body = service.get("/api/projects/tower/render.csv")
     heading, *lines = csv.reader(body.decode().splitlines())
     assert [(int(a), int(b), c, *map(float, rest)) for a, b, c, *rest in lines] == expected
 
     rows, cursor = [], 1
     while cursor is not None:
-        page = get_json(f"/api/projects/tower/render?limit=10000&from={cursor}")
+        page = service.get_json(f"/api/projects/tower/render?limit=10000&from={cursor}")
         assert page["count"] == len(expected)
         rows += [tuple(entry[name] for name in heading) for entry in page["entries"]]
         cursor = page["next"]
     assert rows == expected and len(rows) > FRAME_COUNT // 10
 
 
-def upload_largest(rng):
+def upload_largest(service, rng):
     """Returns the frame's hash."""
     path = "/api/projects/large/frames"
     largest = frame(1, 0, rng.randbytes(1 << 20) * 256)[:MAX_FRAME_BYTES]
     largest_hash = hashlib.sha256(largest).digest()
     digest = {"content-digest": f"sha-256=:{base64.b64encode(largest_hash).decode()}:"}
-    status, body = call("POST", path, largest[:-1] + bytes([largest[-1] ^ 1]), digest)
+    status, body = service.call("POST", path, largest[:-1] + bytes([largest[-1] ^ 1]), digest)
     assert (status, json.loads(body)["error"]) == (400, "bad_digest")
-    assert call("POST", path, largest, digest)[0] == 201
+    assert service.call("POST", path, largest, digest)[0] == 201
 
     # This client sends its whole body before it reads, and still has to learn why it was refused.
-    assert call("POST", path, largest)[0] == 409
-    assert call("POST", path, headers={"content-length": str(MAX_FRAME_BYTES + 1)})[0] == 413
+    assert service.call("POST", path, largest)[0] == 409
+    too_large = {"content-length": str(MAX_FRAME_BYTES + 1)}
+    assert service.call("POST", path, headers=too_large)[0] == 413
 
     # Sent in chunks, a frame isn't known to be too large until its last byte.
     chunks = iter([frame(2, 0, b""), largest[18:], b"!"])
-    assert call("POST", path, chunks)[0] == 413
-    assert call("GET", path + "/2")[0] == 404
-    assert call("POST", path, frame(2, 0))[0] == 201
+    assert service.call("POST", path, chunks)[0] == 413
+    assert service.call("GET", path + "/2")[0] == 404
+    assert service.call("POST", path, frame(2, 0))[0] == 201
     return largest_hash
 
 
@@ -203,38 +165,32 @@ def main():
     shots = [shot for run in runs for shot in run]
     rng.shuffle(shots)
 
-    server = start()
-    try:
-        assert call("GET", "/")[0] == 200
-        create_project("tower")
-        create_project("large")
-        largest_hash = upload_largest(rng)
+    with Service(os.environ["PROGRAM"]) as service:
+        assert service.call("GET", "/")[0] == 200
+        service.create_project("tower")
+        service.create_project("large")
+        largest_hash = upload_largest(service, rng)
         with ThreadPoolExecutor(UPLOADERS) as pool:
-            list(pool.map(upload_all, [shots[i::UPLOADERS] for i in range(UPLOADERS)]))
+            list(pool.map(lambda i: upload_all(service, shots[i::UPLOADERS]), range(UPLOADERS)))
         if FRAME_COUNT == MAX_FRAME_COUNT:
-            status, body = call("POST", "/api/projects/tower/frames", frame(0, 0))
+            status, body = service.call("POST", "/api/projects/tower/frames", frame(0, 0))
             assert (status, json.loads(body)["error"]) == (507, "too_many_files")
         cut = plan_cut(rng, runs)
-        save_cut(cut)
+        save_cut(service, cut)
 
-        server.kill()
-        server.wait()
-        server = start()
-        check_reports(runs)
-        assert get_json("/api/projects/tower/cut") == cut
-        check_list(runs)
+        service.kill_and_restart()
+        check_reports(service, runs)
+        assert service.get_json("/api/projects/tower/cut") == cut
+        check_list(service, runs)
 
         # Few runs are longer than the widest window, so the two kinds differ more at a short reach.
         for other_cut in [{**cut, "full_windows": False}, {"full_windows": True}, {}]:
-            save_cut(other_cut)
-            check_list(runs)
-        status, body = call("GET", "/api/projects/large/frames/1")
+            save_cut(service, other_cut)
+            check_list(service, runs)
+        status, body = service.call("GET", "/api/projects/large/frames/1")
         assert status == 200 and hashlib.sha256(body).digest() == largest_hash
 
-        server.terminate()
-        assert server.wait(30) == 0
-    finally:
-        server.kill()
+        assert service.stop() == 0
 
 
 main()
