@@ -12,16 +12,20 @@ import server/http
 import server/saved_state
 import server/verbs { Verbs }
 import ./cuts
+import ./deflicker_routes
+import ./events
 import ./frames
+import ./gap_routes
 import ./projects
 import ./render
-import ./reports
 import ./state { database, State, store_options }
 
 fn add_routes(edit router: http.Router<()>, page: http.StaticSite) {
   projects.add_routes(edit router)
   frames.add_routes(edit router)
-  reports.add_routes(edit router)
+  gap_routes.add_routes(edit router)
+  deflicker_routes.add_routes(edit router)
+  events.add_routes(edit router)
   cuts.add_routes(edit router)
   render.add_routes(edit router)
   router.health("/healthz", () => true)

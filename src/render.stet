@@ -4,9 +4,9 @@ import server/http { Anyone, Request }
 import server/verbs { Verbs }
 import ../share/api
 import ./cuts
+import ./paging { default_page_size, PageSize }
 import ./projects
 import ./render_list { Bookmark, Position }
-import ./reports { PageSize }
 import ./state { database }
 
 pub fn add_routes(edit router: http.Router<()>) {
@@ -18,7 +18,7 @@ pub fn add_routes(edit router: http.Router<()>) {
   })
 }
 
-data Wanted is http.Query { from: Position = 1, limit: PageSize = 1_000 }
+data Wanted is http.Query { from: Position = 1, limit: PageSize = default_page_size }
 
 fn show_page(_: Anyone, request: Request, project: Str, wanted: Wanted) -> api.RenderPage {
   database.read(request, state => {

@@ -2,8 +2,8 @@
 import ../share/api { RenderEntry }
 import ../share/cut { Cut }
 import ./listing { list_size, Listed, Stretch }
+import ./paging { PageSize }
 import ./render_entry { is_accurate, widest_side }
-import ./reports { PageSize }
 import ./state { Frames }
 
 pub type Position = Int where it >= 1

@@ -1,65 +1,18 @@
-// The routes that say what a project's frames add up to.
-import json
-import server/http { Anyone, Request }
-import server/updates
-import server/verbs { Verbs }
+// Gives the deflicker table a page at a time, in stops. deflicker.stet works out each correction.
+import server/http
 import ../share/api
-import ./cuts
 import ./deflicker
 import ./exposure { to_stops }
 import ./frame_format { Sequence }
-import ./gaps
-import ./projects
-import ./state { database, Frames, is_stored }
+import ./paging { default_page_size, max_page_size, PageSize }
+import ./state { Frames, is_stored }
 
-pub fn add_routes(edit router: http.Router<()>) {
-  // If there are few gaps, a whole project is walked between two writes.
-  router.with(http.Options { cpu: 30s }, group => {
-    group.stream("GET /api/projects/:project/gaps", list_gaps)
-  })
+pub type Order = ascending | descending
 
-  router.read("GET /api/projects/:project/deflicker", show_table)
-  router.stream("GET /api/projects/:project/events", watch)
-}
-
-// Sends an api.GapReport as it's worked out, since a full server has no room for a long one. It all
-// comes from one State, which later changes don't touch.
-fn list_gaps(_: Anyone, edit out: http.Stream, project: Str) {
-  state = database.state()
-  projects.check_exists(state, project)
-  gaps.Totals { frame_count, missing_count, received } = gaps.totals(state.frames, project)
-  without_gaps = json.encode(api.GapReport { frame_count, missing_count, received, gaps: [] })
-
-  out.send_with(http.json(200, ""), to => {
-    to.add(without_gaps.trim_suffix("]}"))
-    var walk = gaps.Walk(state.frames, project), separator = ""
-    while walk.next_batch() is some(batch) {
-      var text = ""
-      for gap in batch {
-        text.add(separator)
-        text.add(json.encode(gap))
-        separator = ","
-      }
-
-      // Even with no text, this gives other requests a turn.
-      to.add(text)
-    }
-
-    to.add("]}")
-  })
-}
-
-const max_page_size = 10_000
-
-type Order = ascending | descending
-pub type PageSize = Int where 1 <= it <= max_page_size
-data Wanted is http.Query { from: Sequence?, order: Order = :ascending, limit: PageSize = 1_000 }
-
-fn show_table(_: Anyone, request: Request, project: Str, wanted: Wanted) -> api.TablePage {
-  database.read(request, state => {
-    projects.check_exists(state, project)
-    table_page(state.frames, project, wanted)
-  })
+pub data Wanted is http.Query {
+  from: Sequence?,
+  order: Order = :ascending,
+  limit: PageSize = default_page_size,
 }
 
 spec fn precedes(order: Order, a: Int, b: Int) -> Bool {
@@ -73,7 +26,7 @@ spec fn is_wanted(frames: Frames, project: Str, wanted: Wanted, sequence: Int) -
 }
 
 // Each entry looks up its own neighbors, so it's the same wherever the pages are cut.
-fn table_page(frames: Frames, project: Str, wanted: Wanted) -> api.TablePage {
+pub fn table_page(frames: Frames, project: Str, wanted: Wanted) -> api.TablePage {
   claim every entry in result.entries { is_accurate(entry, frames, project) }
 
   // A page has just the wanted frames that come before `next`, or all of them if it's the last.
@@ -158,14 +111,4 @@ fn entry(frames: Frames, project: Str, sequence: Sequence) -> api.Entry {
     median: to_stops(adjustment.median),
     correction: to_stops(adjustment.correction),
   }
-}
-
-// Sends a `changed` event at once, and another whenever frames have arrived or the cut has changed.
-// Frames are only ever added, so their count rises with every change to the gaps or the table.
-fn watch(_: Anyone, edit out: http.Stream, project: Str, request: Request) {
-  projects.check_exists(database.state(), project)
-  updates.notify_on_change(request, "", edit out, () => {
-    state = database.state()
-    some(state.frames.count_under(project) + cuts.revision_of(state, project))
-  })
 }

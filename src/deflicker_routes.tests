@@ -1,55 +1,9 @@
 import json
 import tasks
-import server/scenarios { anonymous }
-import server/store
-import ./helpers { create_project, frame, get, get_with_pause, send_frame, shoot, with_tower }
-import ./state { fake_frame }
+import server/scenarios
+import ./helpers { create_project, frame, get, send_frame, shoot, with_tower }
 
 with scenarios
-
-test "gaps open, split and close as frames arrive in any order" {
-  with_tower(() => {
-    expect get("tower/gaps").body == `{"frame_count":0,"missing_count":0,"received":null,"gaps":[]}`
-
-    for sequence in [9, 3] { _ = send_frame("tower", frame(sequence)) }
-    expect get("tower/gaps").json_at("gaps") == `[{"first":4,"last":8}]`
-
-    _ = send_frame("tower", frame(5))
-    expect get("tower/gaps").body
-      == `{"frame_count":3,"missing_count":4,`
-        + `"received":{"first":3,"last":9},"gaps":[{"first":4,"last":4},{"first":6,"last":8}]}`
-
-    for sequence in [8, 4, 6, 7] { _ = send_frame("tower", frame(sequence)) }
-    expect get("tower/gaps").json_at("gaps") == "[]"
-    expect get("bridge/gaps").status() == 404
-  })
-}
-
-test "a long list of gaps is from one moment, though frames arrive as it's being read" {
-  set_time_limit(120s)
-  with_tower(() => {
-    // The first 1,500 frames have no gap, and the other 2,500 each follow one.
-    first = 4_000_000_000
-    shoot(first, List.filled(1_500, 0.0))
-    missing = List.filled_by(2_500, i => first + 1_500 + 2 * i)
-    for number in missing { shoot(number + 1, [0.0]) }
-    expected = json.encode(api.GapReport {
-      frame_count: 4_000,
-      missing_count: 2_500,
-      received: api.Span { first, last: first + 6_499 },
-      gaps: missing.map(number => api.Span { first: number, last: number }),
-    })
-
-    reply = get("tower/gaps")
-    expect reply.header("content-type") == "application/json" and reply.body == expected
-
-    paused = get_with_pause("tower/gaps", () => {
-      for late in [first + 6_498, first + 7_000] { shoot(late, [0.0]) }
-    })
-
-    expect paused == expected.bytes
-  })
-}
 
 fn read_table(query: Str = "") -> api.TablePage {
   json.decode<api.TablePage>(get("tower/deflicker?{query}").body)
@@ -126,13 +80,6 @@ test "the table is the same however it's cut into pages" {
   })
 }
 
-test "a page has 1,000 entries unless the reader asks for another number" {
-  var frames: Frames = store.Table()
-  for sequence in 0..1_001 { frames.put(("tower", sequence), fake_frame()) }
-  page = table_page(frames, "tower", Wanted { from: none })
-  expect page.entries.size == 1_000 and page.next == 1_000
-}
-
 test "frames that are uploaded at the same time all reach the gaps and the table" {
   with_tower(() => {
     shots = [(1, 1.0), (2, 3.0), (4, 8.0)]
@@ -142,23 +89,5 @@ test "frames that are uploaded at the same time all reach the gaps and the table
     )
     expect get("tower/gaps").json_at("gaps") == `[{"first":3,"last":3}]`
     expect read_table().entries.map(it => it.correction) == [1.0, -1.0, 0.0]
-  })
-}
-
-test "a listener hears of each new frame in its project, and of nothing else" {
-  with_tower(() => {
-    _ = create_project("bridge")
-    events = anonymous().stream("/api/projects/tower/events")
-    expect events.read_for(2s).size == 1
-
-    for sequence in [1, 3, 2] {
-      _ = send_frame("tower", frame(sequence))
-      expect events.next(100ms).header("event") == "changed"
-    }
-
-    expect send_frame("tower", frame(2)).status() == 409
-    expect send_frame("bridge", frame(4)).status() == 201
-    expect events.read_for(5s).is_empty()
-    expect get("nowhere/events").status() == 404
   })
 }
