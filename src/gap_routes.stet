@@ -19,11 +19,10 @@ pub fn add_routes(edit router: http.Router<()>) {
 fn list_gaps(_: Anyone, edit out: http.Stream, project: Str) {
   state = database.state()
   projects.check_exists(state, project)
-  gaps.Totals { frame_count, missing_count, received } = gaps.totals(state.frames, project)
-  without_gaps = json.encode(api.GapReport { frame_count, missing_count, received, gaps: [] })
+  (opening, closing) = json_around_gaps(gaps.totals(state.frames, project))
 
   out.send_with(http.json(200, ""), to => {
-    to.add(without_gaps.trim_suffix("]}"))
+    to.add(opening)
     var walk = gaps.Walk(state.frames, project), separator = ""
     while walk.next_batch() is some(batch) {
       var text = ""
@@ -37,6 +36,15 @@ fn list_gaps(_: Anyone, edit out: http.Stream, project: Str) {
       to.add(text)
     }
 
-    to.add("]}")
+    to.add(closing)
   })
+}
+
+// Returns the JSON of an api.GapReport up to its first gap, and from just after its last.
+fn json_around_gaps(totals: gaps.Totals) -> (Text, Text) {
+  gaps.Totals { frame_count, missing_count, received } = totals
+  report = json.encode(api.GapReport { frame_count, missing_count, received, gaps: [] })
+  (before, rest) = report.cut_text(`"gaps":[]`)
+  after = rest else panic("a report has a list of gaps")
+  (before + `"gaps":[`, "]" + after)
 }
