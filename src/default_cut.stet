@@ -4,7 +4,7 @@ import ../share/cut { Cut, Weekday }
 import ./deflicker { is_median }
 import ./exposure { Exposure, to_stops }
 import ./frame_format { max_sequence, Sequence }
-import ./listing { is_listed, position_of }
+import ./render_selection { is_listed, position_of }
 import ./render_entry { are_exposures_in, is_accurate }
 import ./state { Frames, is_stored }
 

@@ -17,7 +17,7 @@ import ./events
 import ./frames
 import ./gap_routes
 import ./projects
-import ./render
+import ./render_routes
 import ./state { database, State, store_options }
 
 fn add_routes(edit router: http.Router<()>, page: http.StaticSite) {
@@ -27,7 +27,7 @@ fn add_routes(edit router: http.Router<()>, page: http.StaticSite) {
   deflicker_routes.add_routes(edit router)
   events.add_routes(edit router)
   cuts.add_routes(edit router)
-  render.add_routes(edit router)
+  render_routes.add_routes(edit router)
   router.health("/healthz", () => true)
 
   // The page takes any address that's left over, and a program mustn't mistake it for an answer.

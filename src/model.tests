@@ -10,7 +10,7 @@ import ../share/cut { ClockTime, Cut, Every, MinuteOfDay, SkipRange, UtcOffset, 
 import ./exposure
 import ./frame_format
 import ./helpers { create_project, get, put_cut, send_frame, with_server }
-import ./render_list
+import ./render_pages
 import ./state { fake_frame, Frames, StoredFrame }
 
 with scenarios
@@ -274,7 +274,7 @@ test "every page of a cut agrees with the plain list" (drawn: DrawnCut, luck: [(
     for limit in [1, 2, 12] {
       entries = whole[from - 1..].first_items(limit)
       next = whole.get(from - 1 + limit)?.position
-      expect render_list.page(frames, "tower", drawn.cut(), from, limit)
+      expect render_pages.page(frames, "tower", drawn.cut(), from, limit)
         == api.RenderPage { count: whole.size, entries, next }
     }
   }

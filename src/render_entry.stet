@@ -3,7 +3,7 @@ import ../share/api { RenderEntry, Span }
 import ../share/cut { Cut }
 import ./deflicker { Adjustment, in_same_run, is_median, stored_exposure }
 import ./exposure { Exposure, to_stops }
-import ./listing { are_listed_from, is_listed, list_size, Listed, position_of }
+import ./render_selection { are_listed_from, is_listed, list_size, Listed, position_of }
 import ./state { Frames }
 
 // Whether frame `n` is within reach of frame `sequence`, with no gap between them.
@@ -281,7 +281,7 @@ proof fn locate(listed: [Listed], n: Int, at: Int, frames: Frames, project: Str,
   }
 
   if 0 <= index < listed.size {
-    listing.positions_follow_sequences(frames, project, cut, n, listed[index].sequence)
+    render_selection.positions_follow_sequences(frames, project, cut, n, listed[index].sequence)
   }
 }
 

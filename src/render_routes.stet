@@ -6,7 +6,7 @@ import ../share/api
 import ./cuts
 import ./paging { default_page_size, PageSize }
 import ./projects
-import ./render_list { Bookmark, Position }
+import ./render_pages { Bookmark, Position }
 import ./state { database }
 
 pub fn add_routes(edit router: http.Router<()>) {
@@ -23,7 +23,7 @@ data Wanted is http.Query { from: Position = 1, limit: PageSize = default_page_s
 fn show_page(_: Anyone, request: Request, project: Str, wanted: Wanted) -> api.RenderPage {
   database.read(request, state => {
     projects.check_exists(state, project)
-    render_list.page(state.frames, project, cuts.cut_of(state, project), wanted.from, wanted.limit)
+    render_pages.page(state.frames, project, cuts.cut_of(state, project), wanted.from, wanted.limit)
   })
 }
 
@@ -44,7 +44,7 @@ fn download(_: Anyone, edit out: http.Stream, project: Str, request: Request) {
 
       (lines, next) = request.compute(() => {
         prove start.suits(state.frames, project, cut)
-        batch = render_list.batch(state.frames, project, cut, start)
+        batch = render_pages.batch(state.frames, project, cut, start)
         (batch.entries.map(entry => csv_line(entry)).join(""), batch.next)
       })
 

@@ -3,7 +3,7 @@ import ../share/api { RenderEntry, Span }
 import ../share/cut { Cut }
 import ./deflicker { in_same_run, is_median }
 import ./exposure { Exposure }
-import ./listing { is_listed, position_of }
+import ./render_selection { is_listed, position_of }
 import ./render_entry { are_exposures_in, is_accurate, is_near, is_window }
 import ./state { Frames }
 
@@ -29,9 +29,9 @@ pub proof fn window_has_the_right_frames(
   claim size <= 2 * cut.reach + 1
   claim if cut.full_windows and size < 2 * cut.reach + 1 { is_inside == is_in_run }
 
-  listing.positions_follow_sequences(frames, project, cut, n, window.first)
-  listing.positions_follow_sequences(frames, project, cut, n, window.last)
-  listing.positions_follow_sequences(frames, project, cut, window.first, window.last)
+  render_selection.positions_follow_sequences(frames, project, cut, n, window.first)
+  render_selection.positions_follow_sequences(frames, project, cut, n, window.last)
+  render_selection.positions_follow_sequences(frames, project, cut, window.first, window.last)
 }
 
 // Every page and every batch of the CSV has only accurate entries, so they all agree on a frame.
@@ -93,8 +93,8 @@ proof fn a_frame_has_one_window(
   require is_listed(frames, project, cut, sequence)
   claim a == b
 
-  listing.positions_follow_sequences(frames, project, cut, a.first, b.first)
-  listing.positions_follow_sequences(frames, project, cut, a.last, b.last)
+  render_selection.positions_follow_sequences(frames, project, cut, a.first, b.first)
+  render_selection.positions_follow_sequences(frames, project, cut, a.last, b.last)
 }
 
 // The list has no holes, so some frame from `start` up to `end` has each position between theirs.

@@ -1,7 +1,7 @@
 // The list to render from: the frames that a cut lists, each with its correction.
 import ../share/api { RenderEntry }
 import ../share/cut { Cut }
-import ./listing { list_size, Listed, Stretch }
+import ./render_selection { list_size, Listed, Stretch }
 import ./paging { PageSize }
 import ./render_entry { is_accurate, widest_side }
 import ./state { Frames }
@@ -79,7 +79,7 @@ fn read_part(
   cut: Cut,
   start: Bookmark,
   limit: PageSize,
-  stop: listing.Stop,
+  stop: render_selection.Stop,
 ) -> Part {
   proved require start.suits(frames, project, cut)
   claim are_entries_from(result.entries, start.from, limit, frames, project, cut)
@@ -92,7 +92,7 @@ fn read_part(
   lead = min(margin, start.from - 1)
   (first, size) = (start.from - lead, lead + limit + margin)
   Stretch { listed, count } =
-    listing.stretch(frames, project, cut, start.resume_after, first, size, stop)
+    render_selection.stretch(frames, project, cut, start.resume_after, first, size, stop)
 
   var entries = List<RenderEntry>()
   for at in lead..min(lead + limit, listed.size) {
