@@ -225,6 +225,19 @@ test "a date or a time follows the saved cut while I'm in it, and keeps the focu
   })
 }
 
+test "a date that I'm in follows to no bound, and back" {
+  with_tower(() => {
+    dated = `{"first_day": "2027-03-01"}`
+    save_cut(dated)
+    tab = open_tab("/projects/tower")
+    tab.focus("First day")
+    for (cut, shown) in [(`{}`, ""), (dated, "2027-03-01")] {
+      save_elsewhere(cut)
+      expect tab.value("First day") == shown and tab.is_focused("First day")
+    }
+  })
+}
+
 test "a date that the browser can't show isn't erased by saving another field" {
   with_tower(() => {
     save_cut(`{"first_day": "0000-01-01"}`)

@@ -1,7 +1,8 @@
-// What the cut's form holds, and how that becomes a cut.
+// What the cut's form holds, and how that's saved.
 import calls
 import time { Date }
 import ../../share/cut { ClockTime, Cut, Every, Reach, SkipRanges, UtcOffset, Weekday, Weekdays }
+import ./backend { Backend }
 import ./skip_text
 
 // A Cut, but with its ranges as they were typed.
@@ -36,8 +37,13 @@ pub fn Fields.of(cut: Cut) -> Fields {
   }
 }
 
+// Replaces `saved` on the server, and returns the cut as it was stored. A refusal names its field.
+pub fn Fields.save(self, project: Str, saved: Cut) -> Cut {
+  await Backend.save_cut(project, @to_cut(saved)) catch error { fail backend.beside_field(error) }
+}
+
 // The boxes can't show the order of `saved`'s weekdays, so the same days are saved as they were.
-pub fn Fields.to_cut(self, saved: Cut) -> Cut {
+fn Fields.to_cut(self, saved: Cut) -> Cut {
   ranges = skip_text.parse(@skip) catch mistake {
     fail calls.invalid(mistake.advice, field: "skip")
   }
