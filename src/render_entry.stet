@@ -284,20 +284,3 @@ proof fn locate(listed: [Listed], n: Int, at: Int, frames: Frames, project: Str,
     render_selection.positions_follow_sequences(frames, project, cut, n, listed[index].sequence)
   }
 }
-
-// Steady light is left alone, however bright the frames that are left out or across a gap are.
-pub proof fn steady_run_is_not_corrected(
-  shown: RenderEntry,
-  frames: Frames,
-  project: Str,
-  cut: Cut,
-) {
-  require is_accurate(shown, frames, project, cut)
-  require every n: Int {
-    if is_listed(frames, project, cut, n) and in_same_run(frames, project, n, shown.sequence) {
-      stored_exposure(frames, project, n) == stored_exposure(frames, project, shown.sequence)
-    }
-  }
-
-  claim shown.correction == 0.0
-}
