@@ -3,7 +3,8 @@ import ../share/api { RenderEntry }
 import ../share/cut { Cut }
 import ./render_selection { list_size, Listed, Stretch }
 import ./paging { PageSize }
-import ./render_entry { is_accurate, widest_side }
+import ./render_entry { widest_side }
+import ./render_entry_spec { is_accurate }
 import ./state { Frames }
 
 pub type Position = Int where it >= 1

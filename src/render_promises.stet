@@ -5,7 +5,7 @@ import ../share/cut { Cut }
 import ./deflicker { in_same_run, is_median, stored_exposure }
 import ./exposure { Exposure, to_stops }
 import ./frame_format { max_sequence, Sequence }
-import ./render_entry { are_exposures_in, is_accurate, is_near, is_window }
+import ./render_entry_spec { are_exposures_in, is_accurate, is_near, is_window }
 import ./render_selection { is_listed, position_of }
 import ./state { Frames, is_stored }
 
