@@ -4,7 +4,7 @@ import server/store
 import ../share/api { Span }
 import ./state { Frames, is_stored, StoredFrame }
 
-spec fn is_listed(gaps: [Span], sequence: Int) -> Bool {
+spec fn is_in_a_gap(gaps: [Span], sequence: Int) -> Bool {
   any gap in gaps { gap.first <= sequence <= gap.last }
 }
 
@@ -29,7 +29,7 @@ spec fn is_received(received: Span?, frames: Frames, project: Str) -> Bool {
 // Whether the gaps have every missing number in `within`, and no other number.
 spec fn are_gaps_in(gaps: [Span], within: Span?, frames: Frames, project: Str) -> Bool {
   every n: Int {
-    is_listed(gaps, n)
+    is_in_a_gap(gaps, n)
       == (within is some(span)
         and span.first <= n <= span.last
         and not is_stored(frames, project, n))

@@ -1,5 +1,7 @@
-// A service that stores time-lapse frames, lists their gaps and builds a deflicker table. Nobody
-// signs in, so anyone who can reach it can use every route. NOTES.md lists what must always hold.
+// A service that stores time-lapse frames, lists their gaps and builds a deflicker table. It also
+// keeps each project's cut, gives the render list that the cut chooses, and serves a page for all
+// this. Nobody signs in, so anyone who can reach it can use every route. NOTES.md lists what must
+// always hold.
 
 import cores
 import error

@@ -58,20 +58,21 @@ fn window_around(listed: [Listed], cut: Cut, at: Int) -> (Int, Int) {
   (max(first, at - cut.reach - lacking_after), min(last, at + cut.reach + lacking_before))
 }
 
-// Returns where in `listed` this frame's run begins and ends, looking only `reach` frames each way.
-fn run_around(listed: [Listed], reach: Size, at: Int) -> (Int, Int) {
+// Returns where in `listed` this frame's run begins and ends, looking only `distance` frames each
+// way.
+fn run_around(listed: [Listed], distance: Size, at: Int) -> (Int, Int) {
   require 0 <= at < listed.size
   claim never panics
   claim terminates
-  claim max(at - reach, 0) <= result.0 <= at <= result.1 <= min(at + reach, listed.size - 1)
+  claim max(at - distance, 0) <= result.0 <= at <= result.1 <= min(at + distance, listed.size - 1)
   claim listed[result.0].run_start == listed[at].run_start
   claim listed[result.1].run_start == listed[at].run_start
-  claim every i in max(at - reach, 0)..min(at + reach + 1, listed.size) {
+  claim every i in max(at - distance, 0)..min(at + distance + 1, listed.size) {
     if listed[i].run_start == listed[at].run_start { result.0 <= i <= result.1 }
   }
 
   run_start = listed[at].run_start
-  var first = max(at - reach, 0), last = min(at + reach, listed.size - 1)
+  var first = max(at - distance, 0), last = min(at + distance, listed.size - 1)
   while listed[first].run_start != run_start { first += 1 }
   while listed[last].run_start != run_start { last -= 1 }
   (first, last)

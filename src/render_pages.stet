@@ -1,10 +1,11 @@
-// The list to render from: the frames that a cut lists, each with its correction.
+// Gives the render list a page or a batch at a time. render_selection.stet finds its frames, and
+// render_entry.stet works out each one's correction.
 import ../share/api { RenderEntry }
 import ../share/cut { Cut }
-import ./render_selection { list_size, Listed, Stretch }
 import ./paging { PageSize }
 import ./render_entry { widest_side }
 import ./render_entry_spec { is_accurate }
+import ./render_selection { list_size, Listed, Stretch }
 import ./state { Frames }
 
 pub type Position = Int where it >= 1
@@ -106,6 +107,9 @@ fn read_part(
     entries.push(render_entry.entry(listed, cut, at))
   }
 
-  resume_after = listed.get(lead + entries.size - margin - 1)
+  // The next part's first window may go back `margin` frames from its entry, so its walk has to
+  // resume after the frame before those. If that isn't in `listed`, it starts from the top.
+  next_at = lead + entries.size
+  resume_after = listed.get(next_at - margin - 1)
   Part { next: Bookmark { from: start.from + entries.size, resume_after }, entries, count }
 }
