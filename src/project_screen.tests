@@ -166,6 +166,21 @@ test "a page that can't read the table stays as it was, under a warning" {
   })
 }
 
+test "a lost connection's warning outranks the gaps', and a failed read's outranks both" {
+  with_tower(() => {
+    tab = open_blank_tab()
+    tab.set_network(:lost_request(test_server.every_time), only: "GET /api/projects/tower/gaps")
+    tab.visit("/projects/tower")
+    wait(5s)
+    expect tab.texts(css(".problem")) == ["The gaps can't be read. Trying again."]
+
+    kill()
+    expect becomes_true(100ms, () => tab.is_visible("Reconnecting. This may be out of date."))
+    wait(5s)
+    expect tab.texts(css(".problem")) == ["The server can't be reached. Please try again."]
+  })
+}
+
 // How many times the page has been sent the gaps.
 fn read_count(tab: BrowserTab) -> Int { tab.received_text().count(`"missing_count"`) }
 

@@ -1,13 +1,9 @@
 // A project's cut, gaps and deflicker table, which follow its changes as they happen.
-import tab
-import web
 import ../../share/api { GapReport, Span, TablePage }
-import ../../share/cut { Cut }
-import ./backend { Backend }
 import ./cut_form { CutForm }
+import ./project_reader { project_reader }
 
 const frames_per_second = 25
-const rows_per_page = 50
 const gaps_per_step = 100
 
 // How many frames past a gap's end the table begins, when someone follows that gap's link.
@@ -15,105 +11,34 @@ const rows_after_gap = 10
 
 // The table goes back from frame `from`, or else from the newest.
 view ProjectScreen(name: Text, from: Int? = none) at "/projects/{name}" {
-  var report: GapReport? = none
-  var rows: TablePage? = none
-  var cut: Cut? = none
-  var listed_count: Int? = none
-  var save_count = 0
-  var problem: Text? = none
-  var are_gaps_unread = false
-  var is_stale = true
-  var is_disconnected = false
-
-  // The server also sends an event on each new connection, which covers any that were missed.
-  task listen {
-    run while tab.visible
-
-    await web.subscribe("/api/projects/{name}/events", heard => {
-      @is_disconnected = heard is :disconnected(_)
-      if heard is :event(..) { @is_stale = true }
-    })
-  }
-
-  // An event doesn't restart a read that's under way, or a burst of frames would starve the screen.
-  // A save does, since that read could put the old cut back in the form.
-  task refresh {
-    restart on from, @save_count
-
-    loop {
-      @is_stale = false
-      await load() catch error {
-        is_missing = error.kind is :not_found
-        @problem = if is_missing { "There's no such project." } else { error.message }
-        if error.kind is :unreachable | :failed { @is_stale = true }
-      }
-
-      await sleep(1s)
-      await until @is_stale and tab.visible
-    }
-  }
-
-  fn load() {
-    @rows = await Backend.newest_entries(name, from, rows_per_page)
-
-    // A read that's under way may be from before the latest frame, so another has to follow it.
-    if load_gaps.running { @is_stale = true } else { load_gaps() }
-    @cut = await Backend.cut(name)
-
-    // The count takes a walk of the whole project, so nothing else waits for it.
-    @listed_count = (await Backend.list_start(name)).count
-    @problem = none
-  }
-
-  // The gaps can be a very long reply, so nothing else waits for them. If they can't be read, the
-  // old ones go, since the table has moved on.
-  action load_gaps() {
-    skip if running
-
-    @report = some(await Backend.gaps(name)) catch _ { none }
-    @are_gaps_unread = @report is none
-    if @are_gaps_unread { @is_stale = true }
-  }
+  live project = project_reader(name, from)
 
   <title>"{name}: time-lapse"</title>
   <main>
     <nav><a href="/">"All projects"</a></nav>
     <h1>{name}</h1>
-    if @problem is some(problem) {
-      <p class="problem" role="alert">{problem}</p>
-    } else if @is_disconnected {
-      <p class="problem" role="alert">"Reconnecting. This may be out of date."</p>
-    } else if @are_gaps_unread {
-      <p class="problem" role="alert">"The gaps can't be read. Trying again."</p>
-    }
-    if @report is some(report) {
-      if report.received is some(received) {
-        <p class="summary">{summary(report, received)}</p>
-      } else {
+    if @project.warning is some(warning) { <p class="problem" role="alert">{warning}</p> }
+    match @project.gaps {
+      :found(report, received) => <p class="summary">{summary(report, received)}</p>
+      :no_frames => {
         <p>
           "No frames yet. Have the camera POST them to " <code>"/api/projects/{name}/frames"</code>
         </p>
       }
+      :not_read_yet | :unreadable => {}
     }
-    if @cut is some(cut) {
+    if @project.cut is some(cut) {
       <h2>"Cut"</h2>
       <p class="listed">
-        if @listed_count is some(count) { {video_summary(count)} } else { "Counting…" }
+        if @project.listed_count is some(count) { {video_summary(count)} } else { "Counting…" }
       </p>
       <p><a href="/api/projects/{name}/render.csv" download>"Download the list as CSV"</a></p>
-      <CutForm
-        project={name}
-        saved={cut}
-        on.saved={
-          @cut = value
-          @save_count += 1
-        }
-      />
+      <CutForm project={name} saved={cut} on.saved={@project.show_saved(value)}/>
     }
-    if @report is some(report) and report.received is some(received) {
+    if @project.gaps is :found(report, received) {
       <Gaps project={name} gaps={report.gaps} highest={received.last}/>
     }
-    if @rows is some(rows) and (not rows.entries.is_empty() or @report?.received is not none) {
+    if @project.has_frames and @project.rows is some(rows) {
       <DeflickerTable project={name} rows={rows} is_newest={from is none}/>
     }
   </main>
