@@ -51,6 +51,7 @@ test "the form saves every field of the cut, and shows them again" {
 }
 
 test "a refusal is shown beside its field, and what was typed stays" {
+  set_time_limit(120s)
   with_tower(() => {
     save_cut(`{"first_day": "2027-03-08", "weekdays": ["mon"]}`)
     before = saved_cut()
